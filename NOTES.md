@@ -1,0 +1,23 @@
+# Notes
+
+## Open questions about the spec
+- **What does canceling a mode-changing command do once it's sent?** Swallowing its answer would leave
+  the user in the wrong mode, such as plain text after STARTTLS. So the cancel is refused, and the
+  command gets its real outcome.
+- **What does canceling an unsent synchronization point do?** Dropping it would join two batches, so
+  that an error in one skips the other. So that cancel is refused too.
+- **When is a mode-changing command "answered"?** When the user has taken its outcome, and not when its
+  last reply comes in, so that they can switch modes first. Being skipped counts too, since no answer
+  will come, and the synchronization point behind it has to get out.
+
+## Rules that must always hold
+1. Every command gets exactly one outcome, even if the pipeline stops.
+2. A reply only ever goes to the command that caused it. Canceling a command never shifts a reply onto
+   another one.
+3. Nothing is sent behind a mode-changing command until it's answered, and one that travels alone isn't
+   sent until everything ahead of it is.
+4. A reply that fits no expected shape stops the pipeline. Nothing more is sent or delivered on that
+   connection.
+5. A command that's reported as unsent was never sent, so it's safe to send it elsewhere.
+6. An error skips the rest of its own batch, and nothing from the next synchronization point on.
+7. Commands are sent in the order that they were submitted, and none is sent twice.
