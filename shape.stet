@@ -1,0 +1,75 @@
+// Describes the replies that make up one command's answer, and follows an answer through them.
+
+must only panic explicitly
+
+// What the server does after it has reported an error.
+pub type AfterError =
+  // It goes on to the next command.
+  | ends_answer
+  // It still closes this answer, so the command goes on to the last stage of its shape.
+  | finishes_answer
+
+// Any number of `parts`, and then one of `ends`.
+type Stage<Kind: Owned> { parts: List<Kind>, ends: List<Kind> }
+
+type ErrorRule<Kind: Owned> { kind: Kind, after: AfterError }
+
+// The answer that a command expects, in terms of the user's own kinds of reply.
+pub type Shape<Kind: Owned> { stages: List<Stage<Kind>>, errors: List<ErrorRule<Kind>> = [] }
+
+pub type ReplyCount = Int where it >= 1
+
+// One reply, of any of these kinds.
+pub fn Shape.one<Kind: Owned + Copy>(kinds: [Kind]) -> Shape<Kind> { Shape.many([], kinds) }
+
+// Any number of `parts`, in any order, and then one reply of a kind in `until`.
+pub fn Shape.many<Kind: Owned + Copy>(parts: [Kind], until: [Kind]) -> Shape<Kind> {
+  Shape { stages: [Stage { parts: copy parts, ends: copy until }] }
+}
+
+// A known number of replies, each of any of these kinds.
+pub fn Shape.exactly<Kind: Owned + Copy>(count: ReplyCount, kinds: [Kind]) -> Shape<Kind> {
+  Shape { stages: List.filled(count, Stage<Kind> { parts: [], ends: copy kinds }) }
+}
+
+// This shape's replies, and then those of `next`. The errors of both apply to the whole answer.
+pub fn Shape.then(take self, take next: Shape<Kind>) -> Shape<Kind> {
+  @stages.append(take next.stages)
+  @errors.append(take next.errors)
+  self
+}
+
+// Lets a reply of one of these kinds make the command fail, at any point in its answer.
+pub fn Shape.or_error<Kind: Owned + Copy>(
+  take self,
+  kinds: [Kind],
+  after: AfterError = :ends_answer,
+) -> Shape<Kind> {
+  for kind in kinds { @errors.push(ErrorRule { kind, after }) }
+  self
+}
+
+// How much of an answer has come.
+internal data Progress { stage: Size = 0, has_failed: Bool = false }
+
+// What one more reply does to an answer.
+internal type Fit = continues(Progress) | completes | fails_command | misfit
+
+internal fn Shape.fit<Kind: Owned + Equal>(self, progress: Progress, kind: Kind) -> Fit {
+  stage = @stages.get(progress.stage) else return :misfit
+  last = @stages.size - 1
+  if stage.ends.has(kind) {
+    if progress.stage < last {
+      return :continues(Progress { ..progress, stage: progress.stage + 1 })
+    }
+
+    return if progress.has_failed { :fails_command } else { :completes }
+  }
+
+  if stage.parts.has(kind) { return :continues(progress) }
+  rule = @errors.first_where(rule => rule.kind == kind) else return :misfit
+  match rule.after {
+    :ends_answer => :fails_command
+    :finishes_answer => :continues(Progress { stage: last, has_failed: true })
+  }
+}

@@ -1,0 +1,64 @@
+type Kind = header | row | done | ready | error
+
+// Returns what the last of these replies does. Each of the others has to continue the answer.
+fn last_fit(shape: Shape<Kind>, kinds: [Kind]) -> Fit {
+  var fit = Fit.continues(Progress {})
+  for kind in kinds {
+    :continues(progress) = fit else panic("the answer ended early")
+    fit = shape.fit(progress, kind)
+  }
+
+  fit
+}
+
+const rows: Shape<Kind> = Shape<Kind>.one([:header]).then(Shape.many([:row], until: [:done]))
+
+test "a single reply can be of any of the listed kinds, and no other" {
+  shape = Shape<Kind>.one([:done, :ready])
+  expect last_fit(shape, [each(:done, :ready)]) == :completes
+  expect last_fit(shape, [each(:header, :row, :error)]) == :misfit
+}
+
+test "a multipart answer has any number of parts" {
+  expect last_fit(rows, [:header, :done]) == :completes
+  expect last_fit(rows, [:header, :row, :row, :done]) == :completes
+  expect last_fit(rows, [:header, :row]) is :continues(_)
+}
+
+test "stages come in order" {
+  expect last_fit(rows, [each(:row, :done)]) == :misfit
+  expect last_fit(rows, [:header, :row, :header]) == :misfit
+}
+
+test "a counted answer ends with its last reply" {
+  shape = Shape<Kind>.exactly(3, [:row])
+  expect last_fit(shape, [:row, :row]) is :continues(_)
+  expect last_fit(shape, [:row, :row, :row]) == :completes
+}
+
+test "an error can end an answer at any point" {
+  expect last_fit(rows.or_error([:error]), [:error]) == :fails_command
+  expect last_fit(rows.or_error([:error]), [:header, :row, :error]) == :fails_command
+}
+
+test "after some errors, the last stage still has to come" {
+  shape = rows.then(Shape.one([:ready])).or_error([:error], :finishes_answer)
+  expect last_fit(shape, [:header, :error, :ready]) == :fails_command
+  expect last_fit(shape, [:error, :error, :ready]) == :fails_command
+  expect last_fit(shape, [:header, :error, :row]) == :misfit
+  expect last_fit(shape, [:header, :done, :ready]) == :completes
+}
+
+test "joined shapes share their errors" {
+  shape = Shape<Kind>.one([:header]).then(Shape<Kind>.one([:done]).or_error([:error]))
+  expect last_fit(shape, [:error]) == :fails_command
+}
+
+test "a kind that's listed twice is an end, then a part, and then its first error" {
+  shape = Shape<Kind>.many([:row, :done], until: [:done])
+    .or_error([:row, :done, :error])
+    .or_error([:error], :finishes_answer)
+
+  expect last_fit(shape, [:row, :done]) == :completes
+  expect last_fit(shape, [:error]) == :fails_command
+}
