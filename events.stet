@@ -1,0 +1,40 @@
+// What a pipeline tells its user.
+
+// Names one submitted command. A pipeline counts its tickets up from 0.
+pub type Ticket = distinct Int
+
+// How a command ended.
+pub type Outcome<Reply: Owned> =
+  // Its whole answer came, and this is the last reply.
+  | answered(Reply)
+  // The server reported an error. This is the last reply, which is the error itself unless the
+  // server finishes its answer after that error.
+  | failed(Reply)
+  // The pipeline stopped before it was sent.
+  | unsent
+  // The pipeline stopped after it was sent, and before its whole answer came.
+  | may_have_run
+
+// A command's one outcome. The command is given back, so that it can be submitted again.
+pub data Finished<Command: Owned, Reply: Owned> {
+  ticket: Ticket,
+  command: Command,
+  outcome: Outcome<Reply>,
+}
+
+pub type Event<Command: Owned, Reply: Owned> =
+  // A reply to this command, with more to come.
+  | part(Ticket, Reply)
+  | finished(Finished<Command, Reply>)
+  // A message that answers no command.
+  | unsolicited(Reply)
+  // The reply that fit no shape and stopped the pipeline. It follows the outcomes of the commands
+  // that it cut off.
+  | unexpected(Reply)
+
+// A command that the user has to write to the connection now.
+pub data Outgoing<Command: Owned> { ticket: Ticket, command: Command }
+
+pub spec fn Event.is_outcome_of(self, ticket: Ticket) -> Bool {
+  self is :finished(finished) and finished.ticket == ticket
+}

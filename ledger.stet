@@ -1,0 +1,78 @@
+// Holds each command until it has its outcome, and each event until the user takes it.
+//
+// Only this module can add an outcome, and it does so by giving the command up. So no mistake
+// elsewhere can give a command two.
+
+must only panic explicitly
+
+import ./events { Event, Finished, Outcome, Ticket }
+
+internal data OpenCommand<Command: Owned> { command: Command, is_sent: Bool }
+
+internal type Ledger<Command: Owned, Reply: Owned> {
+  pub readonly issued: Size = 0,
+  // The commands that have no outcome yet.
+  pub readonly open: Map<Ticket, OpenCommand<Command>> = Map(),
+  pub readonly events: Deque<Event<Command, Reply>> = Deque(),
+  // The ticket of each outcome that the user has taken.
+  pub readonly reported: ProofOnly<List<Ticket>> = proof_only([]),
+}
+  // Each command is either open, or has one outcome waiting, or has had one taken.
+  claim every ticket: Ticket {
+    @reported.count_of(ticket)
+        + @events.items().count(event => event.is_outcome_of(ticket))
+        + (if @open.has(ticket) { 1 } else { 0 })
+      == (if 0 <= Int(ticket) < @issued { 1 } else { 0 })
+  }
+
+internal fn Ledger.new() -> Ledger<Command, Reply> { Ledger {} }
+
+internal fn Ledger.add(edit self, take command: Command) -> Ticket {
+  ticket = Ticket(@issued)
+  @issued += 1
+  @open[ticket] = OpenCommand { command, is_sent: false }
+  ticket
+}
+
+// Marks a command as sent and returns it, unless it already has its outcome.
+internal fn Ledger.hand_out<Command: Owned + Copy, Reply: Owned>(
+  edit self,
+  ticket: Ticket,
+) -> Command? {
+  edit entry = try @open.get(ticket)
+  entry.is_sent = true
+  entry.command
+}
+
+// Passes a part of an answer on, unless its command already has its outcome.
+internal fn Ledger.add_part(edit self, ticket: Ticket, take reply: Reply) {
+  if @open.has(ticket) { @events.push_back(:part(ticket, reply)) }
+}
+
+internal fn Ledger.add_unsolicited(edit self, take reply: Reply) {
+  @events.push_back(:unsolicited(reply))
+}
+
+internal fn Ledger.add_unexpected(edit self, take reply: Reply) {
+  @events.push_back(:unexpected(reply))
+}
+
+// Gives a command its outcome, unless it already has one.
+internal fn Ledger.finish(edit self, ticket: Ticket, take outcome: Outcome<Reply>) {
+  entry = @open.swap_remove(ticket) else return
+  @events.push_back(:finished(Finished { ticket, command: take entry.command, outcome }))
+}
+
+// Gives every open command an outcome that says whether it was sent, oldest first.
+internal fn Ledger.cut_off_all(edit self) {
+  for ticket in @open.keys().sorted() {
+    is_sent = @open.get(ticket)?.is_sent else panic("each ticket is listed once")
+    @finish(ticket, if is_sent { :may_have_run } else { :unsent })
+  }
+}
+
+internal fn Ledger.next_event(edit self) -> Event<Command, Reply>? {
+  event = try @events.pop_front()
+  if event is :finished(finished) { @reported = proof_only(@reported + [finished.ticket]) }
+  event
+}
