@@ -1,0 +1,41 @@
+// A small protocol for the tests, whose commands and replies are both text.
+import pipeline { Event, Outcome, Pipeline, Shape }
+
+pub type Kind = ok | row | error | ready | notice
+pub type Line = Pipeline<Text, Kind, Text>
+
+pub const simple: Shape<Kind> = Shape<Kind>.one([:ok]).or_error([:error])
+pub const rows: Shape<Kind> = Shape<Kind>.many([:row], until: [:ok]).or_error([:error])
+
+pub fn new_line() -> Line { Line.new(unsolicited: [:notice]) }
+
+// Sends all that can go, and returns it.
+pub fn sent(edit line: Line) -> List<Text> {
+  var commands = List<Text>()
+  while line.next_to_send() is some(outgoing) { commands.push(outgoing.command) }
+  commands
+}
+
+// Takes all the events, and describes each one.
+pub fn events(edit line: Line) -> List<Text> {
+  var lines = List<Text>()
+  while line.next_event() is some(event) { lines.push(describe(event)) }
+  lines
+}
+
+fn describe(event: Event<Text, Text>) -> Text {
+  match event {
+    :part(ticket, reply) => "#{Int(ticket)} part {reply}"
+    :finished(finished) => "{finished.command} {describe_outcome(finished.outcome)}"
+    :unsolicited(reply) => "unsolicited {reply}"
+    :unexpected(reply) => "unexpected {reply}"
+  }
+}
+
+fn describe_outcome(outcome: Outcome<Text>) -> Text {
+  match outcome {
+    :answered(reply) => "answered {reply}"
+    :failed(reply) => "failed {reply}"
+    else => "{outcome}"
+  }
+}
