@@ -21,3 +21,6 @@
 5. A command that's reported as unsent was never sent, so it's safe to send it elsewhere.
 6. An error skips the rest of its own batch, and nothing from the next synchronization point on.
 7. Commands are sent in the order that they were submitted, and none is sent twice.
+
+## Other rules
+- `reconnect` resubmits nothing, and keeps the events that haven't been taken.

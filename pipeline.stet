@@ -92,6 +92,22 @@ pub fn Pipeline.receive<Command: Owned, Kind: Owned + Equal, Reply: Owned>(
 // Returns the oldest event that hasn't been taken yet.
 pub fn Pipeline.next_event(edit self) -> Event<Command, Reply>? { @ledger.next_event() }
 
+// Stops the pipeline because its connection is gone. Each command that has no outcome yet ends as
+// `unsent` or `may_have_run`.
+pub fn Pipeline.disconnect(edit self) {
+  @is_stopped = true
+  @waiting.clear()
+  @in_flight.clear()
+  @ledger.cut_off_all()
+}
+
+// Disconnects, and then starts again for a new connection. Unlike a new pipeline, this one goes on
+// counting its tickets, so an old ticket can't be mistaken for a new command's.
+pub fn Pipeline.reconnect(edit self) {
+  @disconnect()
+  @is_stopped = false
+}
+
 // The number of commands that were sent and whose answers are still due.
 pub fn Pipeline.in_flight_count(self) -> Size { @in_flight.size }
 
@@ -108,13 +124,6 @@ fn Pipeline.receive_unclaimed<Command: Owned, Kind: Owned + Equal, Reply: Owned>
   if @unsolicited.has(kind) { return @ledger.add_unsolicited(reply) }
 
   // We've lost our place in the stream, so any later reply could go to the wrong command.
-  @stop()
+  @disconnect()
   @ledger.add_unexpected(reply)
-}
-
-fn Pipeline.stop(edit self) {
-  @is_stopped = true
-  @waiting.clear()
-  @in_flight.clear()
-  @ledger.cut_off_all()
 }
