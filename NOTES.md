@@ -24,3 +24,5 @@
 
 ## Other rules
 - `reconnect` resubmits nothing, and keeps the events that haven't been taken.
+- Parts that came before a cancel are still delivered, ahead of the outcome.
+- An abandoned command's answer still has to fit its shape.

@@ -10,6 +10,10 @@ pub type Outcome<Reply: Owned> =
   // The server reported an error. This is the last reply, which is the error itself unless the
   // server finishes its answer after that error.
   | failed(Reply)
+  // It was canceled before it was sent.
+  | withdrawn
+  // It was canceled after it was sent, so it may still run. Its answer is swallowed.
+  | abandoned
   // The pipeline stopped before it was sent.
   | unsent
   // The pipeline stopped after it was sent, and before its whole answer came.

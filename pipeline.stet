@@ -22,7 +22,11 @@ pub type Event<Command: Owned, Reply: Owned> = events.Event<Command, Reply>
 pub type Finished<Command: Owned, Reply: Owned> = events.Finished<Command, Reply>
 pub type Outcome<Reply: Owned> = events.Outcome<Reply>
 
-// A command's place in line. The command itself is in the ledger.
+// What came of a call to `cancel`.
+pub type Cancellation = canceled | already_finished
+
+// A command's place in line. The command itself is in the ledger, so canceling it leaves its entry
+// where it is.
 type Entry<Kind: Owned> { ticket: Ticket, shape: Shape<Kind>, progress: Progress = Progress {} }
 
 // Tracks one connection. `Command` and `Reply` are whatever the user writes and reads, and are only
@@ -63,9 +67,10 @@ pub fn Pipeline.submit(
 pub fn Pipeline.next_to_send<Command: Owned + Copy, Kind: Owned, Reply: Owned>(
   edit self,
 ) -> Outgoing<Command>? {
+  @drop_withdrawn()
   entry = try @waiting.pop_front()
   ticket = entry.ticket
-  command = @ledger.hand_out(ticket) else panic("a waiting command has no outcome")
+  command = @ledger.hand_out(ticket) else panic("withdrawn commands have just been dropped")
   @in_flight.push_back(entry)
   Outgoing { ticket, command }
 }
@@ -89,6 +94,13 @@ pub fn Pipeline.receive<Command: Owned, Kind: Owned + Equal, Reply: Owned>(
   }
 }
 
+// Gives a command its outcome now: `withdrawn` if it hasn't been sent, and otherwise `abandoned`.
+pub fn Pipeline.cancel(edit self, ticket: Ticket) -> Cancellation {
+  is_sent = @ledger.open.get(ticket)?.is_sent else return :already_finished
+  @ledger.finish(ticket, if is_sent { :abandoned } else { :withdrawn })
+  :canceled
+}
+
 // Returns the oldest event that hasn't been taken yet.
 pub fn Pipeline.next_event(edit self) -> Event<Command, Reply>? { @ledger.next_event() }
 
@@ -108,8 +120,17 @@ pub fn Pipeline.reconnect(edit self) {
   @is_stopped = false
 }
 
-// The number of commands that were sent and whose answers are still due.
+// The number of commands that were sent and whose answers are still due, even if they
+// were abandoned.
 pub fn Pipeline.in_flight_count(self) -> Size { @in_flight.size }
+
+fn Pipeline.drop_withdrawn(edit self) {
+  while @waiting.first() is some(entry) and not @ledger.open.has(entry.ticket) {
+    decreases @waiting.size
+
+    _ = @waiting.pop_front()
+  }
+}
 
 fn Pipeline.finish_head(edit self, take outcome: Outcome<Reply>) {
   head = @in_flight.pop_front() else panic("a reply has just fit the first command in flight")
