@@ -22,12 +22,25 @@ pub type Event<Command: Owned, Reply: Owned> = events.Event<Command, Reply>
 pub type Finished<Command: Owned, Reply: Owned> = events.Finished<Command, Reply>
 pub type Outcome<Reply: Owned> = events.Outcome<Reply>
 
-// What came of a call to `cancel`.
-pub type Cancellation = canceled | already_finished
+// What a command may share the connection with. One that changes the mode is `last` or `alone`.
+pub type Travel =
+  | pipelined
+  // It can follow other commands, but nothing is sent behind it until its outcome has been taken.
+  | last
+  // Like `last`, and it also waits until every command ahead of it has been answered.
+  | alone
+
+// What came of a call to `cancel`. After `refused`, the command goes on to its usual outcome.
+pub type Cancellation = canceled | already_finished | refused
 
 // A command's place in line. The command itself is in the ledger, so canceling it leaves its entry
 // where it is.
-type Entry<Kind: Owned> { ticket: Ticket, shape: Shape<Kind>, progress: Progress = Progress {} }
+type Entry<Kind: Owned> {
+  ticket: Ticket,
+  shape: Shape<Kind>,
+  travel: Travel,
+  progress: Progress = Progress {},
+}
 
 // Tracks one connection. `Command` and `Reply` are whatever the user writes and reads, and are only
 // passed along. `Kind` is how the user classifies replies.
@@ -38,6 +51,9 @@ pub type Pipeline<Command: Owned, Kind: Owned, Reply: Owned> {
   waiting: Deque<Entry<Kind>> = Deque(),
   // Sent, oldest first. The next reply belongs to the first of them.
   in_flight: Deque<Entry<Kind>> = Deque(),
+  // The mode-changing command that was sent last, until the user takes its outcome. Its last reply
+  // would be too early to let go, since the user hasn't switched modes by then.
+  mode_change: Ticket? = none,
   pub readonly is_stopped: Bool = false,
 }
 
@@ -51,12 +67,13 @@ pub fn Pipeline.submit(
   edit self,
   take command: Command,
   take shape: Shape<Kind>,
+  travel: Travel = :pipelined,
 ) -> ignorable Ticket {
   ticket = @ledger.add(command)
   if @is_stopped {
     @ledger.finish(ticket, :unsent)
   } else {
-    @waiting.push_back(Entry { ticket, shape })
+    @waiting.push_back(Entry { ticket, shape, travel })
   }
 
   ticket
@@ -68,9 +85,11 @@ pub fn Pipeline.next_to_send<Command: Owned + Copy, Kind: Owned, Reply: Owned>(
   edit self,
 ) -> Outgoing<Command>? {
   @drop_withdrawn()
+  if not @may_send((try @waiting.first()).travel) { return none }
   entry = try @waiting.pop_front()
   ticket = entry.ticket
   command = @ledger.hand_out(ticket) else panic("withdrawn commands have just been dropped")
+  if entry.travel != :pipelined { @mode_change = ticket }
   @in_flight.push_back(entry)
   Outgoing { ticket, command }
 }
@@ -95,14 +114,22 @@ pub fn Pipeline.receive<Command: Owned, Kind: Owned + Equal, Reply: Owned>(
 }
 
 // Gives a command its outcome now: `withdrawn` if it hasn't been sent, and otherwise `abandoned`.
+//
+// It's refused for a mode-changing command that has been sent, since only its answer says what mode
+// the server is in.
 pub fn Pipeline.cancel(edit self, ticket: Ticket) -> Cancellation {
   is_sent = @ledger.open.get(ticket)?.is_sent else return :already_finished
+  if @mode_change == ticket { return :refused }
   @ledger.finish(ticket, if is_sent { :abandoned } else { :withdrawn })
   :canceled
 }
 
 // Returns the oldest event that hasn't been taken yet.
-pub fn Pipeline.next_event(edit self) -> Event<Command, Reply>? { @ledger.next_event() }
+pub fn Pipeline.next_event(edit self) -> Event<Command, Reply>? {
+  event = try @ledger.next_event()
+  if event is :finished(finished) and @mode_change == finished.ticket { @mode_change = none }
+  event
+}
 
 // Stops the pipeline because its connection is gone. Each command that has no outcome yet ends as
 // `unsent` or `may_have_run`.
@@ -123,6 +150,10 @@ pub fn Pipeline.reconnect(edit self) {
 // The number of commands that were sent and whose answers are still due, even if they
 // were abandoned.
 pub fn Pipeline.in_flight_count(self) -> Size { @in_flight.size }
+
+fn Pipeline.may_send(self, travel: Travel) -> Bool {
+  @mode_change is none and (travel != :alone or @in_flight.is_empty())
+}
 
 fn Pipeline.drop_withdrawn(edit self) {
   while @waiting.first() is some(entry) and not @ledger.open.has(entry.ticket) {

@@ -1,0 +1,86 @@
+import pipeline { Shape }
+import ./helpers { Kind, events, new_line, rows, sent, simple }
+
+test "a command that travels alone has nothing ahead of it or behind it" {
+  var line = new_line()
+  line.submit("a", simple)
+  line.submit("mode", rows, :alone)
+  line.submit("b", simple)
+  expect sent(edit line) == ["a"]
+  line.receive(:ok, "1")
+  expect sent(edit line) == ["mode"]
+  line.receive(:row, "2")
+  line.receive(:notice, "3")
+  expect events(edit line) == ["a answered 1", "#1 part 2", "unsolicited 3"]
+  expect sent(edit line) == []
+  line.receive(:ok, "4")
+  expect events(edit line) == ["mode answered 4"]
+  expect sent(edit line) == ["b"]
+}
+
+test "a command that travels last can follow others" {
+  var line = new_line()
+  line.submit("a", simple)
+  line.submit("mode", simple, :last)
+  line.submit("b", simple)
+  expect sent(edit line) == ["a", "mode"]
+  line.receive(:ok, "1")
+  expect events(edit line) == ["a answered 1"] and sent(edit line) == []
+}
+
+test "nothing is sent until the user has seen how the mode change went" {
+  var line = new_line()
+  line.submit("STARTTLS", simple, each(:last, :alone))
+  line.submit("password", simple)
+  _ = sent(edit line)
+  line.receive(:error, "no")
+  expect sent(edit line) == []
+  expect events(edit line) == ["STARTTLS failed no"]
+  line.disconnect()
+  expect events(edit line) == ["password unsent"]
+}
+
+test "a reply that's smuggled in behind a mode change answers nothing" {
+  var line = new_line()
+  line.submit("STARTTLS", simple, :alone)
+  line.submit("password", simple)
+  _ = sent(edit line)
+  line.receive(:ok, "go")
+  line.receive(:ok, "forged")
+  expect events(edit line) == ["STARTTLS answered go", "password unsent", "unexpected forged"]
+}
+
+test "a command that travels alone waits for an abandoned one's answer" {
+  var line = new_line()
+  a = line.submit("a", simple)
+  _ = sent(edit line)
+  _ = line.cancel(a)
+  line.submit("mode", simple, :alone)
+  expect sent(edit line) == []
+  line.receive(:ok, "1")
+  expect sent(edit line) == ["mode"]
+}
+
+test "a mode change can be withdrawn, but not abandoned" {
+  var line = new_line()
+  line.submit("a", simple)
+  first = line.submit("first", simple, :alone)
+  second = line.submit("second", simple, :last)
+  line.submit("b", simple)
+  expect sent(edit line) == ["a"] and line.cancel(first) == :canceled
+  expect sent(edit line) == ["second"] and line.cancel(second) == :refused
+  expect events(edit line) == ["first withdrawn"] and sent(edit line) == []
+  line.receive(:ok, "1")
+  line.receive(:ok, "2")
+  expect line.cancel(second) == :already_finished
+  expect events(edit line) == ["a answered 1", "second answered 2"]
+}
+
+test "a mode change that was cut off doesn't hold up the next connection" {
+  var line = new_line()
+  line.submit("mode", Shape<Kind>.many([:row], until: []), :alone)
+  _ = sent(edit line)
+  line.reconnect()
+  line.submit("a", simple)
+  expect events(edit line) == ["mode may_have_run"] and sent(edit line) == ["a"]
+}
