@@ -25,4 +25,4 @@
 ## Other rules
 - `reconnect` resubmits nothing, and keeps the events that haven't been taken.
 - Parts that came before a cancel are still delivered, ahead of the outcome.
-- An abandoned command's answer still has to fit its shape.
+- An abandoned command's answer still has to fit its shape, and its error still skips its batch.

@@ -7,7 +7,7 @@ must only panic explicitly
 
 import ./events { Event, Finished, Outcome, Ticket }
 
-internal data OpenCommand<Command: Owned> { command: Command, is_sent: Bool }
+internal data OpenCommand<Command: Owned> { command: Command, is_sync_point: Bool, is_sent: Bool }
 
 internal type Ledger<Command: Owned, Reply: Owned> {
   pub readonly issued: Size = 0,
@@ -27,10 +27,10 @@ internal type Ledger<Command: Owned, Reply: Owned> {
 
 internal fn Ledger.new() -> Ledger<Command, Reply> { Ledger {} }
 
-internal fn Ledger.add(edit self, take command: Command) -> Ticket {
+internal fn Ledger.add(edit self, take command: Command, is_sync_point: Bool = false) -> Ticket {
   ticket = Ticket(@issued)
   @issued += 1
-  @open[ticket] = OpenCommand { command, is_sent: false }
+  @open[ticket] = OpenCommand { command, is_sync_point, is_sent: false }
   ticket
 }
 

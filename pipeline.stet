@@ -39,6 +39,7 @@ type Entry<Kind: Owned> {
   ticket: Ticket,
   shape: Shape<Kind>,
   travel: Travel,
+  is_sync_point: Bool,
   progress: Progress = Progress {},
 }
 
@@ -54,6 +55,8 @@ pub type Pipeline<Command: Owned, Kind: Owned, Reply: Owned> {
   // The mode-changing command that was sent last, until the user takes its outcome. Its last reply
   // would be too early to let go, since the user hasn't switched modes by then.
   mode_change: Ticket? = none,
+  // A batch has failed, and the synchronization point that ends it hasn't been submitted yet.
+  is_skipping: Bool = false,
   pub readonly is_stopped: Bool = false,
 }
 
@@ -62,18 +65,24 @@ pub fn Pipeline.new(take unsolicited: List<Kind> = []) -> Pipeline<Command, Kind
   Pipeline { unsolicited, ledger: Ledger.new() }
 }
 
-// Puts a command in line. If the pipeline has stopped, its outcome is `unsent` right away.
+// Puts a command in line. Its outcome comes right away if the pipeline has stopped (`unsent`) or
+// its batch has already failed (`skipped`). A synchronization point ends a batch, and is never
+// skipped.
 pub fn Pipeline.submit(
   edit self,
   take command: Command,
   take shape: Shape<Kind>,
   travel: Travel = :pipelined,
+  is_sync_point: Bool = false,
 ) -> ignorable Ticket {
-  ticket = @ledger.add(command)
+  ticket = @ledger.add(command, is_sync_point)
   if @is_stopped {
     @ledger.finish(ticket, :unsent)
+  } else if @is_skipping and not is_sync_point {
+    @ledger.finish(ticket, :skipped)
   } else {
-    @waiting.push_back(Entry { ticket, shape, travel })
+    @is_skipping = false
+    @waiting.push_back(Entry { ticket, shape, travel, is_sync_point })
   }
 
   ticket
@@ -102,13 +111,17 @@ pub fn Pipeline.receive<Command: Owned, Kind: Owned + Equal, Reply: Owned>(
 ) {
   if @is_stopped { return }
   edit head = @in_flight.first() else return @receive_unclaimed(kind, reply)
-  match head.shape.fit(head.progress, kind) {
+  match head.shape.fit(head.progress, kind, head.is_sync_point) {
     :continues(progress) => {
       head.progress = progress
       @ledger.add_part(head.ticket, reply)
     }
     :completes => @finish_head(:answered(reply))
     :fails_command => @finish_head(:failed(reply))
+    :fails_batch => {
+      @finish_head(:failed(reply))
+      @skip_batch()
+    }
     :misfit => @receive_unclaimed(kind, reply)
   }
 }
@@ -116,10 +129,12 @@ pub fn Pipeline.receive<Command: Owned, Kind: Owned + Equal, Reply: Owned>(
 // Gives a command its outcome now: `withdrawn` if it hasn't been sent, and otherwise `abandoned`.
 //
 // It's refused for a mode-changing command that has been sent, since only its answer says what mode
-// the server is in.
+// the server is in. It's also refused for a synchronization point that hasn't, since dropping
+// that would join two batches.
 pub fn Pipeline.cancel(edit self, ticket: Ticket) -> Cancellation {
-  is_sent = @ledger.open.get(ticket)?.is_sent else return :already_finished
-  if @mode_change == ticket { return :refused }
+  open = @ledger.open.get(ticket) else return :already_finished
+  is_sent = open.is_sent
+  if @mode_change == ticket or (open.is_sync_point and not is_sent) { return :refused }
   @ledger.finish(ticket, if is_sent { :abandoned } else { :withdrawn })
   :canceled
 }
@@ -135,6 +150,7 @@ pub fn Pipeline.next_event(edit self) -> Event<Command, Reply>? {
 // `unsent` or `may_have_run`.
 pub fn Pipeline.disconnect(edit self) {
   @is_stopped = true
+  @is_skipping = false
   @waiting.clear()
   @in_flight.clear()
   @ledger.cut_off_all()
@@ -166,6 +182,26 @@ fn Pipeline.drop_withdrawn(edit self) {
 fn Pipeline.finish_head(edit self, take outcome: Outcome<Reply>) {
   head = @in_flight.pop_front() else panic("a reply has just fit the first command in flight")
   @ledger.finish(head.ticket, outcome)
+}
+
+// The rest of a batch can be in flight, waiting, or not even submitted yet.
+fn Pipeline.skip_batch(edit self) {
+  skip_to_sync_point(edit @in_flight, edit @ledger)
+  if not @in_flight.is_empty() { return }
+  skip_to_sync_point(edit @waiting, edit @ledger)
+  @is_skipping = @waiting.is_empty()
+}
+
+fn skip_to_sync_point<Command: Owned, Kind: Owned, Reply: Owned>(
+  edit entries: Deque<Entry<Kind>>,
+  edit ledger: Ledger<Command, Reply>,
+) {
+  while entries.first() is some(entry) and not entry.is_sync_point {
+    decreases entries.size
+
+    ledger.finish(entry.ticket, :skipped)
+    _ = entries.pop_front()
+  }
 }
 
 fn Pipeline.receive_unclaimed<Command: Owned, Kind: Owned + Equal, Reply: Owned>(

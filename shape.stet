@@ -8,6 +8,9 @@ pub type AfterError =
   | ends_answer
   // It still closes this answer, so the command goes on to the last stage of its shape.
   | finishes_answer
+  // It ignores every command up to the next synchronization point. A synchronization point that
+  // gets such an error has nothing left to skip, and finishes its answer.
+  | skips_batch
 
 // Any number of `parts`, and then one of `ends`.
 type Stage<Kind: Owned> { parts: List<Kind>, ends: List<Kind> }
@@ -53,9 +56,14 @@ pub fn Shape.or_error<Kind: Owned + Copy>(
 internal data Progress { stage: Size = 0, has_failed: Bool = false }
 
 // What one more reply does to an answer.
-internal type Fit = continues(Progress) | completes | fails_command | misfit
+internal type Fit = continues(Progress) | completes | fails_command | fails_batch | misfit
 
-internal fn Shape.fit<Kind: Owned + Equal>(self, progress: Progress, kind: Kind) -> Fit {
+internal fn Shape.fit<Kind: Owned + Equal>(
+  self,
+  progress: Progress,
+  kind: Kind,
+  is_sync_point: Bool,
+) -> Fit {
   stage = @stages.get(progress.stage) else return :misfit
   last = @stages.size - 1
   if stage.ends.has(kind) {
@@ -70,6 +78,7 @@ internal fn Shape.fit<Kind: Owned + Equal>(self, progress: Progress, kind: Kind)
   rule = @errors.first_where(rule => rule.kind == kind) else return :misfit
   match rule.after {
     :ends_answer => :fails_command
-    :finishes_answer => :continues(Progress { stage: last, has_failed: true })
+    :skips_batch if not is_sync_point => :fails_batch
+    :finishes_answer | :skips_batch => :continues(Progress { stage: last, has_failed: true })
   }
 }

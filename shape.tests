@@ -1,11 +1,11 @@
 type Kind = header | row | done | ready | error
 
 // Returns what the last of these replies does. Each of the others has to continue the answer.
-fn last_fit(shape: Shape<Kind>, kinds: [Kind]) -> Fit {
+fn last_fit(shape: Shape<Kind>, kinds: [Kind], is_sync_point: Bool = false) -> Fit {
   var fit = Fit.continues(Progress {})
   for kind in kinds {
     :continues(progress) = fit else panic("the answer ended early")
-    fit = shape.fit(progress, kind)
+    fit = shape.fit(progress, kind, is_sync_point)
   }
 
   fit
@@ -47,6 +47,12 @@ test "after some errors, the last stage still has to come" {
   expect last_fit(shape, [:error, :error, :ready]) == :fails_command
   expect last_fit(shape, [:header, :error, :row]) == :misfit
   expect last_fit(shape, [:header, :done, :ready]) == :completes
+}
+
+test "an error fails its batch, unless it comes at a synchronization point" {
+  shape = Shape<Kind>.one([:ready]).or_error([:error], :skips_batch)
+  expect last_fit(shape, [:error]) == :fails_batch
+  expect last_fit(shape, [:error, :ready], is_sync_point: true) == :fails_command
 }
 
 test "joined shapes share their errors" {
