@@ -10,6 +10,8 @@ pub type Outcome<Reply: Owned> =
   // The server reported an error. This is the last reply, which is the error itself unless the
   // server finishes its answer after that error.
   | failed(Reply)
+  // It expects no reply. It was sent, and no command is left ahead of it that could skip it.
+  | unconfirmed
   // It didn't run, because a command before it in its batch failed.
   | skipped
   // It was canceled before it was sent.

@@ -12,9 +12,8 @@ import ./events
 import ./ledger { Ledger }
 import ./shape as shapes { Progress }
 
-pub type ReplyCount = shapes.ReplyCount
-
 pub type Shape<Kind: Owned> = shapes.Shape<Kind>
+pub type ReplyCount = shapes.ReplyCount
 pub type AfterError = shapes.AfterError
 pub type Ticket = events.Ticket
 pub type Outgoing<Command: Owned> = events.Outgoing<Command>
@@ -100,6 +99,7 @@ pub fn Pipeline.next_to_send<Command: Owned + Copy, Kind: Owned, Reply: Owned>(
   command = @ledger.hand_out(ticket) else panic("withdrawn commands have just been dropped")
   if entry.travel != :pipelined { @mode_change = ticket }
   @in_flight.push_back(entry)
+  @pass_silent_commands()
   Outgoing { ticket, command }
 }
 
@@ -124,6 +124,8 @@ pub fn Pipeline.receive<Command: Owned, Kind: Owned + Equal, Reply: Owned>(
     }
     :misfit => @receive_unclaimed(kind, reply)
   }
+
+  @pass_silent_commands()
 }
 
 // Gives a command its outcome now: `withdrawn` if it hasn't been sent, and otherwise `abandoned`.
@@ -163,8 +165,8 @@ pub fn Pipeline.reconnect(edit self) {
   @is_stopped = false
 }
 
-// The number of commands that were sent and whose answers are still due, even if they
-// were abandoned.
+// The number of commands that were sent and whose answers are still due, even if they were
+// abandoned.
 pub fn Pipeline.in_flight_count(self) -> Size { @in_flight.size }
 
 fn Pipeline.may_send(self, travel: Travel) -> Bool {
@@ -180,8 +182,17 @@ fn Pipeline.drop_withdrawn(edit self) {
 }
 
 fn Pipeline.finish_head(edit self, take outcome: Outcome<Reply>) {
-  head = @in_flight.pop_front() else panic("a reply has just fit the first command in flight")
+  head = @in_flight.pop_front() else panic("the caller has just looked at the first command")
   @ledger.finish(head.ticket, outcome)
+}
+
+// A command that expects no reply is done as soon as it's the first in flight.
+fn Pipeline.pass_silent_commands(edit self) {
+  while @in_flight.first() is some(head) and head.shape.is_silent() {
+    decreases @in_flight.size
+
+    @finish_head(:unconfirmed)
+  }
 }
 
 // The rest of a batch can be in flight, waiting, or not even submitted yet.

@@ -22,6 +22,11 @@ pub type Shape<Kind: Owned> { stages: List<Stage<Kind>>, errors: List<ErrorRule<
 
 pub type ReplyCount = Int where it >= 1
 
+// No reply at all, whether the command works or not.
+pub fn Shape.silent() -> Shape<Kind> { Shape { stages: [] } }
+
+pub fn Shape.is_silent(self) -> Bool { @stages.is_empty() }
+
 // One reply, of any of these kinds.
 pub fn Shape.one<Kind: Owned + Copy>(kinds: [Kind]) -> Shape<Kind> { Shape.many([], kinds) }
 
@@ -48,6 +53,9 @@ pub fn Shape.or_error<Kind: Owned + Copy>(
   kinds: [Kind],
   after: AfterError = :ends_answer,
 ) -> Shape<Kind> {
+  // If a command only replied when it failed, nobody could tell its error from the next command's.
+  require not @is_silent()
+
   for kind in kinds { @errors.push(ErrorRule { kind, after }) }
   self
 }
