@@ -1,0 +1,225 @@
+// Compares the pipeline with a plain model, under any calls and any replies. The model keeps every
+// command in one list for good, and works everything out by searching it.
+import pipeline { Cancellation, Event, Finished, Outcome, Pipeline, Shape, Ticket, Travel }
+import random
+import ./helpers { Kind, batched, rows, silent, simple, sync }
+
+type Verb = simple | rows | batched | sync | query | silent
+data Order { verb: Verb, travel: Travel, is_sync_point: Bool }
+
+fn shape_of(verb: Verb) -> Shape<Kind> {
+  match verb {
+    :simple => simple
+    :rows => rows
+    :batched => batched
+    :sync => sync
+    :query => Shape<Kind>.one([:ok]).then(Shape.one([:ready])).or_error([:error], :finishes_answer)
+    :silent => silent
+  }
+}
+
+type Effect = part | end | error | batch_error | misfit
+
+// The same shapes again, by hand. `is_begun` says whether the command has had a reply.
+table effect(verb: Verb, kind: Kind, is_begun: Bool, is_sync_point: Bool) -> Effect {
+  :simple or :rows or :batched | :ok    | _     | _     => :end
+  :simple or :rows             | :error | _     | _     => :error
+  :rows                        | :row   | _     | _     => :part
+  :batched or :sync            | :error | _     | false => :batch_error
+  :batched or :sync or :query  | :error | _     | _     => :part
+  :sync                        | :ready | _     | _     => :end
+  :query                       | :ok    | false | _     => :part
+  :query                       | :ready | true  | _     => :end
+  _                            | _      | _     | _     => :misfit
+}
+
+data Record {
+  order: Order,
+  is_sent: Bool = false,
+  // The server owes it an answer.
+  is_due: Bool = false,
+  has_outcome: Bool = false,
+  is_reported: Bool = false,
+  replies: List<Kind> = [],
+}
+
+data Model {
+  records: List<Record> = [],
+  events: List<Event<Int, Int>> = [],
+  // The command whose error last failed a batch on this connection.
+  batch_failed_at: Int? = none,
+  is_stopped: Bool = false,
+}
+
+fn Model.finish(edit self, at: Int, outcome: Outcome<Int>) {
+  if @records[at].has_outcome { return }
+  @records[at].has_outcome = true
+  @events.push(:finished(Finished { ticket: Ticket(at), command: at, outcome }))
+}
+
+fn Model.settle(edit self, at: Int, outcome: Outcome<Int>) {
+  @records[at].is_due = false
+  @finish(at, outcome)
+}
+
+fn Model.oldest_due(self) -> Int? { @records.find_where(record => record.is_due) }
+
+// Applies the rules that hold after every call.
+fn Model.tidy(edit self) {
+  for at in 0..@records.size {
+    if @is_stopped {
+      @settle(at, if @records[at].is_sent { :may_have_run } else { :unsent })
+    } else if @batch_failed_at is some(failed)
+        and failed < at
+        and @records[failed + 1..at + 1].all(record => not record.order.is_sync_point) {
+      @settle(at, :skipped)
+    } else if @oldest_due() == at and @records[at].order.verb == :silent {
+      @settle(at, :unconfirmed)
+    }
+  }
+}
+
+fn Model.send(edit self) -> Int? {
+  at = try @records.find_where(record => not record.is_sent and not record.has_outcome)
+  is_held = @records.any(record => changes_mode(record) and not record.is_reported)
+  if is_held or (@records[at].order.travel == :alone and @oldest_due() is not none) { return none }
+  @records[at].is_sent = true
+  @records[at].is_due = true
+  at
+}
+
+fn changes_mode(record: Record) -> Bool { record.is_sent and record.order.travel != :pipelined }
+
+fn Model.effect_of(self, kind: Kind) -> Effect {
+  record = @records[@oldest_due() else return :misfit]
+  effect(record.order.verb, kind, not record.replies.is_empty(), record.order.is_sync_point)
+}
+
+fn Model.receive(edit self, kind: Kind, reply: Int) {
+  if @is_stopped { return }
+  if kind == :notice { return @events.push(:unsolicited(reply)) }
+  found = @effect_of(kind)
+  if found == :misfit {
+    @disconnect()
+    return @events.push(:unexpected(reply))
+  }
+
+  at = @oldest_due() else panic("a reply only fits if one is due")
+  @records[at].replies.push(kind)
+  if found == :batch_error { @batch_failed_at = at }
+  if found != :part {
+    @settle(at, if @records[at].replies.has(:error) { :failed(reply) } else { :answered(reply) })
+  } else if not @records[at].has_outcome {
+    @events.push(:part(Ticket(at), reply))
+  }
+}
+
+fn Model.cancel(edit self, at: Int) -> Cancellation {
+  record = @records.get(at) else return :already_finished
+  if record.has_outcome { return :already_finished }
+  if changes_mode(record) or (record.order.is_sync_point and not record.is_sent) { return :refused }
+  @finish(at, if record.is_sent { :abandoned } else { :withdrawn })
+  :canceled
+}
+
+fn Model.disconnect(edit self) {
+  @is_stopped = true
+  @batch_failed_at = none
+  @tidy()
+}
+
+fn Model.next_event(edit self) -> Event<Int, Int>? {
+  if @events.is_empty() { return none }
+  event = @events.remove(0)
+  if event is :finished(finished) { @records[finished.command].is_reported = true }
+  event
+}
+
+type Step =
+  | submit(Order)
+  | send
+  | any_reply(Kind)
+  // Picks among the kinds that fit, since nearly any other soon stops the pipeline.
+  | fitting_reply(u8)
+  // Counts back from the next ticket.
+  | cancel(u8)
+  | next_event
+  | disconnect
+  | reconnect
+
+type Line = Pipeline<Int, Kind, Int>
+
+fn take_step(edit line: Line, edit model: Model, step: Step, reply: Int) {
+  next = model.records.size
+  match step {
+    :submit(order) => {
+      model.records.push(Record { order })
+      expect line.submit(next, shape_of(order.verb), order.travel, order.is_sync_point)
+        == Ticket(next)
+    }
+    :send => expect line.next_to_send().map(outgoing => (Int(outgoing.ticket), outgoing.command))
+      == model.send().map(at => (at, at))
+    :any_reply(kind) => {
+      line.receive(kind, reply)
+      model.receive(kind, reply)
+    }
+    :fitting_reply(pick) => {
+      kinds = Kind.all.filter(kind => kind == :notice or model.effect_of(kind) != :misfit)
+      take_step(edit line, edit model, :any_reply(kinds[Int(pick) % kinds.size]), reply)
+    }
+    :cancel(back) => {
+      at = next - Int(back) % 12
+      expect line.cancel(Ticket(at)) == model.cancel(at)
+    }
+    :next_event => expect line.next_event() == model.next_event()
+    :disconnect => {
+      line.disconnect()
+      model.disconnect()
+    }
+    :reconnect => {
+      line.reconnect()
+      model.disconnect()
+      model.is_stopped = false
+    }
+  }
+
+  model.tidy()
+  expect line.is_stopped == model.is_stopped
+  expect line.in_flight_count() == model.records.count(record => record.is_due)
+}
+
+fn compare(steps: [Step]) {
+  var line = Line.new([:notice]), model = Model {}
+  for at, step in steps { take_step(edit line, edit model, step, at) }
+  take_step(edit line, edit model, :disconnect, 0)
+  for _ in 0..=model.events.size { take_step(edit line, edit model, :next_event, 0) }
+  expect model.records.all(record => record.is_reported)
+}
+
+test "any calls do what the model does" (steps: List<Step>) { compare(steps) }
+
+// Evenly drawn steps seldom keep a connection up for long enough to fill the pipeline.
+fn busy_step(edit rng: random.Rng) -> Step {
+  match rng.below(200) {
+    0..=39 => :submit(Order {
+      verb: Verb.all[rng.below(Verb.all.size)],
+      travel: match rng.below(12) {
+        0 => :alone
+        1 => :last
+        else => :pipelined
+      },
+      is_sync_point: rng.below(4) == 0,
+    })
+    40..=89 => :send
+    90..=134 => :fitting_reply(u8(rng.below(256)))
+    135..=184 => :next_event
+    185..=196 => :cancel(u8(rng.below(256)))
+    197 => :any_reply(Kind.all[rng.below(Kind.all.size)])
+    else => :reconnect
+  }
+}
+
+test "long, busy connections do what the model does" (seed: u32) {
+  var rng = random.new(seed)
+  compare(List.filled_by(400, _ => busy_step(edit rng)))
+}
