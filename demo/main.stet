@@ -1,0 +1,107 @@
+// Sends two messages by pipelined SMTP (RFC 2920), to a scripted server that hangs up partway
+// through. To make a real client, provide `Connection` with a socket.
+import pipeline { Event, Pipeline, Shape, Ticket }
+
+port Connection {
+  write_line(line: Str)
+
+  // Returns none once the connection is closed.
+  read_line() -> Text?
+}
+
+type Kind = more | accepted | send_body | refused | closing | garbage
+
+fn classify(line: Str) -> Kind {
+  if line.get(3) == '-' { return :more }
+  if line.starts_with("421") { return :closing }
+  match line.get(0) else ' ' {
+    '2' => :accepted
+    '3' => :send_body
+    '4' | '5' => :refused
+    else => :garbage
+  }
+}
+
+const usual: Shape<Kind> = Shape<Kind>.many([:more], until: [:accepted]).or_error([:refused])
+
+// DATA is answered twice: once to ask for the body, and once to accept it.
+const body_then_usual: Shape<Kind> = Shape<Kind>.many([:more], until: [:send_body]).then(usual)
+
+type Client { smtp: Pipeline<Text, Kind, Text>, bodies: Map<Ticket, Text> = Map() }
+
+// The body is written as it is, so any line of it that begins with a dot needs a second one.
+fn Client.submit_message(edit self, recipients: [Text], body: Str) {
+  @smtp.submit("MAIL FROM:<ann@example.org>", usual)
+  for recipient in recipients { @smtp.submit("RCPT TO:<{recipient}>", usual) }
+
+  // Anything that followed DATA could be taken for the body.
+  @bodies[@smtp.submit("DATA", body_then_usual, :last)] = body
+}
+
+fn Client.handle(edit self, event: Event<Text, Text>) {
+  match event {
+    :part(ticket, line) => if classify(line) == :send_body and @bodies.get(ticket) is some(body) {
+      Connection.write_line(body)
+      Connection.write_line(".")
+    }
+    :finished(finished) => {
+      @bodies.swap_remove(finished.ticket)
+      Console.print("    {finished.command}: {finished.outcome}")
+    }
+    :unsolicited(line) => Console.print("    the server says {line}")
+    :unexpected(line) => Console.print("    stopped by {line}")
+  }
+}
+
+// Runs until every command has its outcome. Events come first, since taking a mode change's outcome
+// is what lets the next command out.
+fn Client.run(edit self) {
+  loop {
+    if @smtp.next_event() is some(event) {
+      @handle(event)
+    } else if @smtp.next_to_send() is some(outgoing) {
+      Connection.write_line(outgoing.command)
+    } else if @smtp.in_flight_count() == 0 {
+      return
+    } else if Connection.read_line() is some(line) {
+      @smtp.receive(classify(line), line)
+    } else {
+      @smtp.disconnect()
+    }
+  }
+}
+
+// Prints the conversation, and replies from a script.
+type ScriptedServer { replies: Deque<Text> }
+
+ScriptedServer is Connection {
+  fn write_line(self, line: Str) { Console.print("C: {line}") }
+
+  fn read_line(edit self) -> Text? {
+    line = try @replies.pop_front()
+    Console.print("S: {line}")
+    line
+  }
+}
+
+// The server's greeting has already been read.
+const script: List<Text> = [
+  "250-mail.example.com",
+  "250 PIPELINING",
+  "250 sender ok",
+  "250 recipient ok",
+  "550 no such user",
+  "354 go ahead",
+  "250 queued",
+  "250 sender ok",
+  "421 shutting down",
+]
+
+fn main() {
+  var client = Client { smtp: Pipeline.new(unsolicited: [:closing]) }
+  client.smtp.submit("EHLO example.org", usual, :alone)
+  client.submit_message(["bo@example.com", "nobody@example.com"], "Lunch at noon?")
+  client.submit_message(["cy@example.com"], "Running late.")
+  client.smtp.submit("QUIT", usual, :last)
+  with Connection = ScriptedServer { replies: Deque.of(script) } { client.run() }
+}
