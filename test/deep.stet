@@ -1,0 +1,72 @@
+// Times a million commands in several patterns, and fails if an outcome goes missing.
+import pipeline { Pipeline, Shape, Ticket }
+import random
+
+const depth = 1_000_000
+
+type Kind = ok | row | error
+type Line = Pipeline<Int, Kind, Int>
+
+const rows: Shape<Kind> = Shape<Kind>.many([:row], until: [:ok]).or_error([:error], :skips_batch)
+
+fn submit_all(edit line: Line, count: Size) -> List<Ticket> {
+  List.filled_by(count, number => line.submit(number, rows))
+}
+
+fn send_all(edit line: Line) {
+  while line.next_to_send() is not none {}
+}
+
+fn take_outcomes(edit line: Line) -> Int {
+  var count = 0
+  while line.next_event() is some(event) {
+    if event is :finished(_) { count += 1 }
+  }
+
+  count
+}
+
+type Job = one_at_a_time | all_ahead | cancel_at_random | skip_batch | disconnect
+
+// Returns the number of outcomes.
+fn run(job: Job, count: Size) -> Int {
+  var line = Line.new(), outcomes = 0
+  if job == :one_at_a_time {
+    for number in 0..count {
+      line.submit(number, rows)
+      send_all(edit line)
+      line.receive(:ok, number)
+      outcomes += take_outcomes(edit line)
+    }
+
+    return outcomes
+  }
+
+  var tickets = submit_all(edit line, count)
+  send_all(edit line)
+  if job == :cancel_at_random {
+    var rng = random.new(1)
+    rng.shuffle(edit tickets)
+    for ticket in tickets { _ = line.cancel(ticket) }
+  }
+
+  if job == :skip_batch { line.receive(:error, 0) }
+  if job == :disconnect { line.disconnect() }
+  while line.in_flight_count() > 0 {
+    line.receive(:ok, 0)
+    outcomes += take_outcomes(edit line)
+  }
+
+  outcomes + take_outcomes(edit line)
+}
+
+fn main() -> u8 {
+  for job in Job.all {
+    start = Clock.monotonic()
+    outcomes = run(job, depth)
+    Console.print("{job}: {outcomes} outcomes in {(Clock.monotonic() - start).ms()} ms")
+    if outcomes != depth { return 1 }
+  }
+
+  0
+}
