@@ -65,7 +65,14 @@ internal fn Ledger.finish(edit self, ticket: Ticket, take outcome: Outcome<Reply
 
 // Gives every open command an outcome that says whether it was sent, oldest first.
 internal fn Ledger.cut_off_all(edit self) {
-  for ticket in @open.keys().sorted() {
+  claim @open.is_empty()
+
+  tickets = @open.keys().sorted()
+  for at, ticket in tickets {
+    invariant every other: Ticket {
+      if @open.has(other) { tickets[at..].has(other) }
+    }
+
     is_sent = @open.get(ticket)?.is_sent else panic("each ticket is listed once")
     @finish(ticket, if is_sent { :may_have_run } else { :unsent })
   }

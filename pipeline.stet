@@ -58,6 +58,10 @@ pub type Pipeline<Command: Owned, Kind: Owned, Reply: Owned> {
   is_skipping: Bool = false,
   pub readonly is_stopped: Bool = false,
 }
+  // A stopped pipeline has given every command its outcome.
+  claim if @is_stopped {
+    @waiting.is_empty() and @in_flight.is_empty() and @ledger.open.is_empty()
+  }
 
 // `unsolicited` lists the kinds of reply that the server may send at any time.
 pub fn Pipeline.new(take unsolicited: List<Kind> = []) -> Pipeline<Command, Kind, Reply> {
@@ -109,6 +113,9 @@ pub fn Pipeline.receive<Command: Owned, Kind: Owned + Equal, Reply: Owned>(
   kind: Kind,
   take reply: Reply,
 ) {
+  claim if old @is_stopped { identical(self, old self) }
+  claim @is_stopped == (old @is_stopped or not ((old self).expects(kind) or @unsolicited.has(kind)))
+
   if @is_stopped { return }
   edit head = @in_flight.first() else return @receive_unclaimed(kind, reply)
   match head.shape.fit(head.progress, kind, head.is_sync_point) {
@@ -151,6 +158,8 @@ pub fn Pipeline.next_event(edit self) -> Event<Command, Reply>? {
 // Stops the pipeline because its connection is gone. Each command that has no outcome yet ends as
 // `unsent` or `may_have_run`.
 pub fn Pipeline.disconnect(edit self) {
+  claim @is_stopped
+
   @is_stopped = true
   @is_skipping = false
   @waiting.clear()
@@ -225,4 +234,14 @@ fn Pipeline.receive_unclaimed<Command: Owned, Kind: Owned + Equal, Reply: Owned>
   // We've lost our place in the stream, so any later reply could go to the wrong command.
   @disconnect()
   @ledger.add_unexpected(reply)
+}
+
+// The claims above are written in terms of these definitions, which are never compiled.
+
+// Whether a reply of this kind fits the answer that's due next.
+pub spec fn Pipeline.expects<Command: Owned, Kind: Owned + Equal, Reply: Owned>(
+  self,
+  kind: Kind,
+) -> Bool {
+  @in_flight.first() is some(head) and head.shape.expects(head.progress, kind)
 }

@@ -72,7 +72,20 @@ internal fn Shape.fit<Kind: Owned + Equal>(
   kind: Kind,
   is_sync_point: Bool,
 ) -> Fit {
-  stage = @stages.get(progress.stage) else return :misfit
+  claim (result is :misfit) == not @expects(progress, kind)
+  claim if result is :continues(next) { progress.stage <= next.stage < @stages.size }
+
+  // An answer is only a success if it got to its end without an error.
+  claim (result is :completes)
+    == (progress.stage == @stages.size - 1
+      and @stages[progress.stage].ends.has(kind)
+      and not progress.has_failed)
+
+  claim if result is :fails_batch {
+    not is_sync_point and any rule in @errors { rule.kind == kind and rule.after == :skips_batch }
+  }
+
+  stage = @stages.get(progress.stage) else panic("a silent command is never offered a reply")
   last = @stages.size - 1
   if stage.ends.has(kind) {
     if progress.stage < last {
@@ -89,4 +102,10 @@ internal fn Shape.fit<Kind: Owned + Equal>(
     :skips_batch if not is_sync_point => :fails_batch
     :finishes_answer | :skips_batch => :continues(Progress { stage: last, has_failed: true })
   }
+}
+
+// Whether a reply of this kind can come next.
+internal spec fn Shape.expects<Kind: Owned + Equal>(self, progress: Progress, kind: Kind) -> Bool {
+  @stages.get(progress.stage) is some(stage)
+    and (stage.parts.has(kind) or stage.ends.has(kind) or any rule in @errors { rule.kind == kind })
 }
