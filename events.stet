@@ -43,6 +43,15 @@ pub type Event<Command: Owned, Reply: Owned> =
 // A command that the user has to write to the connection now.
 pub data Outgoing<Command: Owned> { ticket: Ticket, command: Command }
 
+// Whether an outcome is right about whether its command was sent.
+pub spec fn Outcome.is_true_to(self, was_sent: Bool) -> Bool {
+  match self {
+    :unsent | :withdrawn => not was_sent
+    :skipped => true
+    :answered(_) | :failed(_) | :unconfirmed | :abandoned | :may_have_run => was_sent
+  }
+}
+
 pub spec fn Event.is_outcome_of(self, ticket: Ticket) -> Bool {
   self is :finished(finished) and finished.ticket == ticket
 }

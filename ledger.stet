@@ -14,6 +14,8 @@ internal type Ledger<Command: Owned, Reply: Owned> {
   // The commands that have no outcome yet.
   pub readonly open: Map<Ticket, OpenCommand<Command>> = Map(),
   pub readonly events: Deque<Event<Command, Reply>> = Deque(),
+  // The ticket of each command that has been handed out for sending.
+  pub readonly sent: ProofOnly<List<Ticket>> = proof_only([]),
   // The ticket of each outcome that the user has taken.
   pub readonly reported: ProofOnly<List<Ticket>> = proof_only([]),
 }
@@ -23,6 +25,12 @@ internal type Ledger<Command: Owned, Reply: Owned> {
         + @events.items().count(event => event.is_outcome_of(ticket))
         + (if @open.has(ticket) { 1 } else { 0 })
       == (if 0 <= Int(ticket) < @issued { 1 } else { 0 })
+  }
+
+  claim every ticket in @sent { Int(ticket) < @issued }
+  claim every ticket, entry in @open { entry.is_sent == @sent.has(ticket) }
+  claim every event in @events {
+    if event is :finished(finished) { finished.outcome.is_true_to(@sent.has(finished.ticket)) }
   }
 
 internal fn Ledger.new() -> Ledger<Command, Reply> { Ledger {} }
@@ -41,6 +49,7 @@ internal fn Ledger.hand_out<Command: Owned + Copy, Reply: Owned>(
 ) -> Command? {
   edit entry = try @open.get(ticket)
   entry.is_sent = true
+  @sent = proof_only(@sent + [ticket])
   entry.command
 }
 
@@ -59,6 +68,8 @@ internal fn Ledger.add_unexpected(edit self, take reply: Reply) {
 
 // Gives a command its outcome, unless it already has one.
 internal fn Ledger.finish(edit self, ticket: Ticket, take outcome: Outcome<Reply>) {
+  proved require outcome.is_true_to(@sent.has(ticket)) or not @open.has(ticket)
+
   entry = @open.swap_remove(ticket) else return
   @events.push_back(:finished(Finished { ticket, command: take entry.command, outcome }))
 }
@@ -66,6 +77,7 @@ internal fn Ledger.finish(edit self, ticket: Ticket, take outcome: Outcome<Reply
 // Gives every open command an outcome that says whether it was sent, oldest first.
 internal fn Ledger.cut_off_all(edit self) {
   claim @open.is_empty()
+  claim @issued == old @issued and @sent == old @sent and @reported == old @reported
 
   tickets = @open.keys().sorted()
   for at, ticket in tickets {

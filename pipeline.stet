@@ -63,6 +63,13 @@ pub type Pipeline<Command: Owned, Kind: Owned, Reply: Owned> {
     @waiting.is_empty() and @in_flight.is_empty() and @ledger.open.is_empty()
   }
 
+  // The line is in the order of submission, and what has been sent is ahead of what hasn't.
+  claim is_in_order(@in_flight.items()) and is_in_order(@waiting.items())
+  claim every entry in @in_flight { @sent().has(entry.ticket) }
+  claim every entry in @waiting {
+    Int(entry.ticket) < @ledger.issued and every ticket in @sent() { ticket < entry.ticket }
+  }
+
 // `unsolicited` lists the kinds of reply that the server may send at any time.
 pub fn Pipeline.new(take unsolicited: List<Kind> = []) -> Pipeline<Command, Kind, Reply> {
   Pipeline { unsolicited, ledger: Ledger.new() }
@@ -96,6 +103,19 @@ pub fn Pipeline.submit(
 pub fn Pipeline.next_to_send<Command: Owned + Copy, Kind: Owned, Reply: Owned>(
   edit self,
 ) -> Outgoing<Command>? {
+  claim @sent()
+    == if result is some(outgoing) {
+      (old self).sent() + [outgoing.ticket]
+    } else {
+      (old self).sent()
+    }
+
+  // Commands go out in order, each at most once, and never after their outcome.
+  claim if result is some(outgoing) {
+    (old self).is_open(outgoing.ticket)
+      and every ticket in (old self).sent() { ticket < outgoing.ticket }
+  }
+
   @drop_withdrawn()
   if not @may_send((try @waiting.first()).travel) { return none }
   entry = try @waiting.pop_front()
@@ -150,6 +170,10 @@ pub fn Pipeline.cancel(edit self, ticket: Ticket) -> Cancellation {
 
 // Returns the oldest event that hasn't been taken yet.
 pub fn Pipeline.next_event(edit self) -> Event<Command, Reply>? {
+  claim if result is some(:finished(finished)) {
+    finished.outcome.is_true_to(@sent().has(finished.ticket))
+  }
+
   event = try @ledger.next_event()
   if event is :finished(finished) and @mode_change == finished.ticket { @mode_change = none }
   event
@@ -191,6 +215,8 @@ fn Pipeline.drop_withdrawn(edit self) {
 }
 
 fn Pipeline.finish_head(edit self, take outcome: Outcome<Reply>) {
+  proved require outcome.is_true_to(was_sent: true)
+
   head = @in_flight.pop_front() else panic("the caller has just looked at the first command")
   @ledger.finish(head.ticket, outcome)
 }
@@ -216,7 +242,16 @@ fn skip_to_sync_point<Command: Owned, Kind: Owned, Reply: Owned>(
   edit entries: Deque<Entry<Kind>>,
   edit ledger: Ledger<Command, Reply>,
 ) {
+  spec skipped = batch_size((old entries).items())
+  claim entries.items() == (old entries).items()[skipped..]
+  claim ledger.issued == old ledger.issued
+    and ledger.sent == old ledger.sent
+    and ledger.reported == old ledger.reported
+
   while entries.first() is some(entry) and not entry.is_sync_point {
+    invariant (old entries).size - entries.size <= skipped
+    invariant entries.size <= (old entries).size
+      and entries.items() == (old entries).items()[(old entries).size - entries.size..]
     decreases entries.size
 
     ledger.finish(entry.ticket, :skipped)
@@ -244,4 +279,21 @@ pub spec fn Pipeline.expects<Command: Owned, Kind: Owned + Equal, Reply: Owned>(
   kind: Kind,
 ) -> Bool {
   @in_flight.first() is some(head) and head.shape.expects(head.progress, kind)
+}
+
+// The tickets that `next_to_send` has returned so far.
+pub spec fn Pipeline.sent(self) -> [Ticket] { @ledger.sent }
+
+// Whether a command has been submitted and has no outcome yet.
+pub spec fn Pipeline.is_open(self, ticket: Ticket) -> Bool { @ledger.open.has(ticket) }
+
+spec fn is_in_order<Kind: Owned>(entries: [Entry<Kind>]) -> Bool {
+  every later in 0..entries.size {
+    every earlier in 0..later { entries[earlier].ticket < entries[later].ticket }
+  }
+}
+
+// The number of entries before the first synchronization point.
+spec fn batch_size<Kind: Owned>(entries: [Entry<Kind>]) -> Int {
+  entries.find_where(entry => entry.is_sync_point) else entries.size
 }
