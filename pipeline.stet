@@ -70,6 +70,18 @@ pub type Pipeline<Command: Owned, Kind: Owned, Reply: Owned> {
     Int(entry.ticket) < @ledger.issued and every ticket in @sent() { ticket < entry.ticket }
   }
 
+  // Nothing is ever in flight behind a mode change, or ahead of one that travels alone.
+  claim every at, entry in @in_flight.items() {
+    if entry.travel != :pipelined {
+      at == @in_flight.size - 1
+        and (entry.travel == :last or at == 0)
+        and @mode_change == entry.ticket
+        and @is_open(entry.ticket)
+    }
+  }
+
+  claim every pub method except [next_to_send, next_event] { @mode_change == old @mode_change }
+
 // `unsolicited` lists the kinds of reply that the server may send at any time.
 pub fn Pipeline.new(take unsolicited: List<Kind> = []) -> Pipeline<Command, Kind, Reply> {
   Pipeline { unsolicited, ledger: Ledger.new() }
@@ -110,6 +122,17 @@ pub fn Pipeline.next_to_send<Command: Owned + Copy, Kind: Owned, Reply: Owned>(
       (old self).sent()
     }
 
+  // The oldest command that wasn't withdrawn goes out, unless a mode change is in the way.
+  claim if (old self).next_in_line() is some(entry)
+      and old @mode_change is none
+      and (entry.travel != :alone or old @in_flight.is_empty()) {
+    result is some(outgoing)
+      and outgoing.ticket == entry.ticket
+      and @mode_change == if entry.travel == :pipelined { none } else { some(entry.ticket) }
+  } else {
+    result is none and @mode_change == old @mode_change
+  }
+
   // Commands go out in order, each at most once, and never after their outcome.
   claim if result is some(outgoing) {
     (old self).is_open(outgoing.ticket)
@@ -117,6 +140,7 @@ pub fn Pipeline.next_to_send<Command: Owned + Copy, Kind: Owned, Reply: Owned>(
   }
 
   @drop_withdrawn()
+  prove identical((old self).next_in_line(), @waiting.items().first())
   if not @may_send((try @waiting.first()).travel) { return none }
   entry = try @waiting.pop_front()
   ticket = entry.ticket
@@ -174,6 +198,16 @@ pub fn Pipeline.next_event(edit self) -> Event<Command, Reply>? {
     finished.outcome.is_true_to(@sent().has(finished.ticket))
   }
 
+  // Only a mode change's own outcome lets anything follow it.
+  claim @mode_change
+    == if old @mode_change is some(ticket)
+        and result is some(taken)
+        and taken.is_outcome_of(ticket) {
+          none
+        } else {
+          old @mode_change
+        }
+
   event = try @ledger.next_event()
   if event is :finished(finished) and @mode_change == finished.ticket { @mode_change = none }
   event
@@ -207,7 +241,14 @@ fn Pipeline.may_send(self, travel: Travel) -> Bool {
 }
 
 fn Pipeline.drop_withdrawn(edit self) {
+  spec dropped = (old @waiting).items().find_where(entry => (old self).is_open(entry.ticket))
+    else old @waiting.size
+  claim @waiting.items() == (old @waiting).items()[dropped..]
+  claim identical(self, Pipeline { ..old self, waiting: @waiting })
+
   while @waiting.first() is some(entry) and not @ledger.open.has(entry.ticket) {
+    invariant 0 <= old @waiting.size - @waiting.size <= dropped
+    invariant @waiting.items() == (old @waiting).items()[old @waiting.size - @waiting.size..]
     decreases @waiting.size
 
     _ = @waiting.pop_front()
@@ -286,6 +327,10 @@ pub spec fn Pipeline.sent(self) -> [Ticket] { @ledger.sent }
 
 // Whether a command has been submitted and has no outcome yet.
 pub spec fn Pipeline.is_open(self, ticket: Ticket) -> Bool { @ledger.open.has(ticket) }
+
+spec fn Pipeline.next_in_line(self) -> Entry<Kind>? {
+  @waiting.items().first_where(entry => @is_open(entry.ticket))
+}
 
 spec fn is_in_order<Kind: Owned>(entries: [Entry<Kind>]) -> Bool {
   every later in 0..entries.size {
