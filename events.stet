@@ -52,6 +52,15 @@ pub spec fn Outcome.is_true_to(self, was_sent: Bool) -> Bool {
   }
 }
 
+// The command that an event gives a reply to.
+pub spec fn Event.recipient(self) -> Ticket? {
+  match self {
+    :part(ticket, _) => ticket
+    :finished(finished) if finished.outcome is :answered(_) | :failed(_) => finished.ticket
+    else => none
+  }
+}
+
 pub spec fn Event.is_outcome_of(self, ticket: Ticket) -> Bool {
   self is :finished(finished) and finished.ticket == ticket
 }

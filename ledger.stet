@@ -77,10 +77,18 @@ internal fn Ledger.finish(edit self, ticket: Ticket, take outcome: Outcome<Reply
 // Gives every open command an outcome that says whether it was sent, oldest first.
 internal fn Ledger.cut_off_all(edit self) {
   claim @open.is_empty()
+  claim @only_adds(
+    old self,
+    event => event is :finished(finished) and finished.outcome is :unsent | :may_have_run,
+  )
   claim @issued == old @issued and @sent == old @sent and @reported == old @reported
 
   tickets = @open.keys().sorted()
   for at, ticket in tickets {
+    invariant @only_adds(
+      old self,
+      event => event is :finished(finished) and finished.outcome is :unsent | :may_have_run,
+    )
     invariant every other: Ticket {
       if @open.has(other) { tickets[at..].has(other) }
     }
@@ -94,4 +102,15 @@ internal fn Ledger.next_event(edit self) -> Event<Command, Reply>? {
   event = try @events.pop_front()
   if event is :finished(finished) { @reported = proof_only(@reported + [finished.ticket]) }
   event
+}
+
+// Whether the events of an earlier ledger are all still here, and each one since is as described.
+internal spec fn Ledger.only_adds(
+  self,
+  earlier: Ledger<Command, Reply>,
+  describes: fn(Event<Command, Reply>) -> Bool,
+) -> Bool {
+  earlier.events.size <= @events.size
+    and identical(@events.items()[..earlier.events.size], earlier.events.items())
+    and every at in earlier.events.size..@events.size { describes(@events.items()[at]) }
 }

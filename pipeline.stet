@@ -10,7 +10,7 @@ must only panic explicitly
 
 import ./events
 import ./ledger { Ledger }
-import ./shape as shapes { Progress }
+import ./shape as shapes { Fit, Progress }
 
 pub type Shape<Kind: Owned> = shapes.Shape<Kind>
 pub type ReplyCount = shapes.ReplyCount
@@ -160,6 +160,24 @@ pub fn Pipeline.receive<Command: Owned, Kind: Owned + Equal, Reply: Owned>(
   claim if old @is_stopped { identical(self, old self) }
   claim @is_stopped == (old @is_stopped or not ((old self).expects(kind) or @unsolicited.has(kind)))
 
+  // The reply goes to the first command in flight or to none, and it does go there if it fits.
+  spec first = old @in_flight.items().first()
+  claim @ledger.only_adds(
+    old @ledger,
+    event => event.recipient() is none or event.recipient() == first?.ticket,
+  )
+  claim if first is some(head) and (old self).expects(kind) and (old self).is_open(head.ticket) {
+    @ledger.events.get(old @ledger.events.size) is some(event) and event.recipient() == head.ticket
+  }
+
+  // Which command is first after that has nothing to do with which ones were canceled.
+  claim if first is some(head) and not @is_stopped {
+    identical(
+      @in_flight.items(),
+      after_reply(old @in_flight.items(), head.shape.fit(head.progress, kind, head.is_sync_point)),
+    )
+  }
+
   if @is_stopped { return }
   edit head = @in_flight.first() else return @receive_unclaimed(kind, reply)
   match head.shape.fit(head.progress, kind, head.is_sync_point) {
@@ -185,6 +203,19 @@ pub fn Pipeline.receive<Command: Owned, Kind: Owned + Equal, Reply: Owned>(
 // the server is in. It's also refused for a synchronization point that hasn't, since dropping
 // that would join two batches.
 pub fn Pipeline.cancel(edit self, ticket: Ticket) -> Cancellation {
+  // Nothing moves in line, and no other command is touched.
+  claim identical(self, Pipeline { ..old self, ledger: @ledger })
+  claim @ledger.only_adds(
+    old @ledger,
+    event => event.is_outcome_of(ticket) and event.recipient() is none,
+  )
+  claim every other: Ticket {
+    other == ticket or @is_open(other) == (old self).is_open(other)
+  }
+
+  claim (result == :already_finished) == not (old self).is_open(ticket)
+  claim (result == :refused) == @is_open(ticket)
+
   open = @ledger.open.get(ticket) else return :already_finished
   is_sent = open.is_sent
   if @mode_change == ticket or (open.is_sync_point and not is_sent) { return :refused }
@@ -264,7 +295,19 @@ fn Pipeline.finish_head(edit self, take outcome: Outcome<Reply>) {
 
 // A command that expects no reply is done as soon as it's the first in flight.
 fn Pipeline.pass_silent_commands(edit self) {
+  claim identical(@in_flight.items(), past_silent(old @in_flight.items()))
+  claim identical(self, Pipeline { ..old self, in_flight: @in_flight, ledger: @ledger })
+  claim @ledger.only_adds(
+    old @ledger,
+    event => event is :finished(finished) and finished.outcome is :unconfirmed,
+  )
+
   while @in_flight.first() is some(head) and head.shape.is_silent() {
+    invariant identical(past_silent(@in_flight.items()), past_silent(old @in_flight.items()))
+    invariant @ledger.only_adds(
+      old @ledger,
+      event => event is :finished(finished) and finished.outcome is :unconfirmed,
+    )
     decreases @in_flight.size
 
     @finish_head(:unconfirmed)
@@ -285,6 +328,16 @@ fn skip_to_sync_point<Command: Owned, Kind: Owned, Reply: Owned>(
 ) {
   spec skipped = batch_size((old entries).items())
   claim entries.items() == (old entries).items()[skipped..]
+  claim ledger.only_adds(
+    old ledger,
+    event => event is :finished(finished) and finished.outcome is :skipped,
+  )
+  claim every ticket: Ticket {
+    ledger.open.has(ticket)
+      == ((old ledger).open.has(ticket)
+        and every at in 0..skipped { (old entries).items()[at].ticket != ticket })
+  }
+
   claim ledger.issued == old ledger.issued
     and ledger.sent == old ledger.sent
     and ledger.reported == old ledger.reported
@@ -293,6 +346,17 @@ fn skip_to_sync_point<Command: Owned, Kind: Owned, Reply: Owned>(
     invariant (old entries).size - entries.size <= skipped
     invariant entries.size <= (old entries).size
       and entries.items() == (old entries).items()[(old entries).size - entries.size..]
+    invariant ledger.only_adds(
+      old ledger,
+      event => event is :finished(finished) and finished.outcome is :skipped,
+    )
+    invariant every ticket: Ticket {
+      ledger.open.has(ticket)
+        == ((old ledger).open.has(ticket) and every at in 0..(old entries).size - entries.size {
+          (old entries).items()[at].ticket != ticket
+        })
+    }
+
     decreases entries.size
 
     ledger.finish(entry.ticket, :skipped)
@@ -341,4 +405,24 @@ spec fn is_in_order<Kind: Owned>(entries: [Entry<Kind>]) -> Bool {
 // The number of entries before the first synchronization point.
 spec fn batch_size<Kind: Owned>(entries: [Entry<Kind>]) -> Int {
   entries.find_where(entry => entry.is_sync_point) else entries.size
+}
+
+// What's left in flight once a reply has been offered to the first entry.
+spec fn after_reply<Kind: Owned>(entries: [Entry<Kind>], fit: Fit) -> [Entry<Kind>] {
+  head = entries.first() else return []
+  rest = entries[1..]
+  match fit {
+    :continues(progress) => [Entry { ..head, progress }] + rest
+    :completes | :fails_command => past_silent(rest)
+    :fails_batch => past_silent(rest[batch_size(rest)..])
+    :misfit => entries
+  }
+}
+
+spec fn past_silent<Kind: Owned>(entries: [Entry<Kind>]) -> [Entry<Kind>] {
+  if entries.first() is some(head) and head.shape.is_silent() {
+    past_silent(entries[1..])
+  } else {
+    entries
+  }
 }
