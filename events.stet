@@ -61,6 +61,11 @@ pub spec fn Event.recipient(self) -> Ticket? {
   }
 }
 
+// The command that an event reports as skipped.
+pub spec fn Event.skipped(self) -> Ticket? {
+  if self is :finished(finished) and finished.outcome is :skipped { finished.ticket } else { none }
+}
+
 pub spec fn Event.is_outcome_of(self, ticket: Ticket) -> Bool {
   self is :finished(finished) and finished.ticket == ticket
 }

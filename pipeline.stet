@@ -81,6 +81,7 @@ pub type Pipeline<Command: Owned, Kind: Owned, Reply: Owned> {
   }
 
   claim every pub method except [next_to_send, next_event] { @mode_change == old @mode_change }
+  claim if @is_skipping { @line().is_empty() and not @is_stopped }
 
 // `unsolicited` lists the kinds of reply that the server may send at any time.
 pub fn Pipeline.new(take unsolicited: List<Kind> = []) -> Pipeline<Command, Kind, Reply> {
@@ -97,6 +98,20 @@ pub fn Pipeline.submit(
   travel: Travel = :pipelined,
   is_sync_point: Bool = false,
 ) -> ignorable Ticket {
+  spec is_skipped = old @is_skipping and not is_sync_point
+  claim Int(result) == old @ledger.issued and @ledger.issued == old @ledger.issued + 1
+  claim @is_open(result) == not (@is_stopped or is_skipped)
+  claim @is_skipping == is_skipped
+  claim identical(
+    @line(),
+    (old self).line()
+      + if @is_open(result) {
+        [Entry { ticket: result, shape: old shape, travel, is_sync_point }]
+      } else {
+        []
+      },
+  )
+
   ticket = @ledger.add(command, is_sync_point)
   if @is_stopped {
     @ledger.finish(ticket, :unsent)
@@ -178,6 +193,24 @@ pub fn Pipeline.receive<Command: Owned, Kind: Owned + Equal, Reply: Owned>(
     )
   }
 
+  // An error that fails a batch ends the rest of it, and nothing else is ever skipped.
+  spec rest = (old self).line()[min(1, old @in_flight.size)..]
+  spec batch = rest[..batch_size(rest)]
+  spec fails_batch =
+    first is some(head) and head.shape.fit(head.progress, kind, head.is_sync_point) is :fails_batch
+  claim if fails_batch {
+    every entry in batch { not @is_open(entry.ticket) }
+  }
+
+  claim @ledger.only_adds(old @ledger, event => if event.skipped() is some(ticket) {
+    fails_batch and has_ticket(batch, ticket)
+  } else {
+    true
+  })
+
+  claim @is_skipping
+    == if fails_batch { batch.size == rest.size } else { old @is_skipping and not @is_stopped }
+
   if @is_stopped { return }
   edit head = @in_flight.first() else return @receive_unclaimed(kind, reply)
   match head.shape.fit(head.progress, kind, head.is_sync_point) {
@@ -189,11 +222,20 @@ pub fn Pipeline.receive<Command: Owned, Kind: Owned + Equal, Reply: Owned>(
     :fails_command => @finish_head(:failed(reply))
     :fails_batch => {
       @finish_head(:failed(reply))
+      prove @line() == rest
+      prove @ledger.only_adds(
+        old @ledger,
+        event => event.recipient() == first?.ticket and event.skipped() is none,
+      )
       @skip_batch()
     }
     :misfit => @receive_unclaimed(kind, reply)
   }
 
+  prove @ledger.only_adds(
+    old @ledger,
+    event => event.recipient() is none or event.recipient() == first?.ticket,
+  )
   @pass_silent_commands()
 }
 
@@ -296,6 +338,10 @@ fn Pipeline.finish_head(edit self, take outcome: Outcome<Reply>) {
 // A command that expects no reply is done as soon as it's the first in flight.
 fn Pipeline.pass_silent_commands(edit self) {
   claim identical(@in_flight.items(), past_silent(old @in_flight.items()))
+  claim every ticket: Ticket {
+    if @is_open(ticket) { (old self).is_open(ticket) }
+  }
+
   claim identical(self, Pipeline { ..old self, in_flight: @in_flight, ledger: @ledger })
   claim @ledger.only_adds(
     old @ledger,
@@ -316,6 +362,13 @@ fn Pipeline.pass_silent_commands(edit self) {
 
 // The rest of a batch can be in flight, waiting, or not even submitted yet.
 fn Pipeline.skip_batch(edit self) {
+  proved require not @is_stopped
+  spec line = (old self).line()
+  spec batch = line[..batch_size(line)]
+  claim @line() == line[batch.size..] and @is_skipping == (batch.size == line.size)
+  claim @in_flight.items() == old @in_flight.items()[batch_size(old @in_flight.items())..]
+  claim skips(old @ledger, @ledger, batch)
+
   skip_to_sync_point(edit @in_flight, edit @ledger)
   if not @in_flight.is_empty() { return }
   skip_to_sync_point(edit @waiting, edit @ledger)
@@ -326,37 +379,14 @@ fn skip_to_sync_point<Command: Owned, Kind: Owned, Reply: Owned>(
   edit entries: Deque<Entry<Kind>>,
   edit ledger: Ledger<Command, Reply>,
 ) {
-  spec skipped = batch_size((old entries).items())
-  claim entries.items() == (old entries).items()[skipped..]
-  claim ledger.only_adds(
-    old ledger,
-    event => event is :finished(finished) and finished.outcome is :skipped,
-  )
-  claim every ticket: Ticket {
-    ledger.open.has(ticket)
-      == ((old ledger).open.has(ticket)
-        and every at in 0..skipped { (old entries).items()[at].ticket != ticket })
-  }
-
-  claim ledger.issued == old ledger.issued
-    and ledger.sent == old ledger.sent
-    and ledger.reported == old ledger.reported
+  spec all = (old entries).items()
+  claim entries.items() == all[batch_size(all)..]
+  claim skips(old ledger, ledger, all[..batch_size(all)])
 
   while entries.first() is some(entry) and not entry.is_sync_point {
-    invariant (old entries).size - entries.size <= skipped
-    invariant entries.size <= (old entries).size
-      and entries.items() == (old entries).items()[(old entries).size - entries.size..]
-    invariant ledger.only_adds(
-      old ledger,
-      event => event is :finished(finished) and finished.outcome is :skipped,
-    )
-    invariant every ticket: Ticket {
-      ledger.open.has(ticket)
-        == ((old ledger).open.has(ticket) and every at in 0..(old entries).size - entries.size {
-          (old entries).items()[at].ticket != ticket
-        })
-    }
-
+    invariant 0 <= all.size - entries.size <= batch_size(all)
+    invariant entries.items() == all[all.size - entries.size..]
+    invariant skips(old ledger, ledger, all[..all.size - entries.size])
     decreases entries.size
 
     ledger.finish(entry.ticket, :skipped)
@@ -425,4 +455,29 @@ spec fn past_silent<Kind: Owned>(entries: [Entry<Kind>]) -> [Entry<Kind>] {
   } else {
     entries
   }
+}
+
+// Every entry, oldest first.
+spec fn Pipeline.line(self) -> [Entry<Kind>] { @in_flight.items() + @waiting.items() }
+
+spec fn has_ticket<Kind: Owned>(entries: [Entry<Kind>], ticket: Ticket) -> Bool {
+  any entry in entries { entry.ticket == ticket }
+}
+
+// Whether all that has happened to a ledger is that this batch's open commands were skipped.
+spec fn skips<Command: Owned, Kind: Owned, Reply: Owned>(
+  before: Ledger<Command, Reply>,
+  after: Ledger<Command, Reply>,
+  batch: [Entry<Kind>],
+) -> Bool {
+  after.issued == before.issued
+    and after.sent == before.sent
+    and after.reported == before.reported
+    and after.only_adds(
+      before,
+      event => event.skipped() is some(ticket) and has_ticket(batch, ticket),
+    )
+    and every ticket: Ticket {
+      after.open.has(ticket) == (before.open.has(ticket) and not has_ticket(batch, ticket))
+    }
 }
