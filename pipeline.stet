@@ -63,6 +63,15 @@ pub type Pipeline<Command: Owned, Kind: Owned, Reply: Owned> {
     @waiting.is_empty() and @in_flight.is_empty() and @ledger.open.is_empty()
   }
 
+  // No command is forgotten: one that has no outcome is still in line.
+  claim every ticket: Ticket {
+    if @is_open(ticket) {
+      has_ticket(@in_flight.items(), ticket) or has_ticket(@waiting.items(), ticket)
+    }
+  }
+
+  claim every pub method except [next_event] { @reported() == (old self).reported() }
+
   // The line is in the order of submission, and what has been sent is ahead of what hasn't.
   claim is_in_order(@in_flight.items()) and is_in_order(@waiting.items())
   claim every entry in @in_flight { @sent().has(entry.ticket) }
@@ -271,6 +280,27 @@ pub fn Pipeline.next_event(edit self) -> Event<Command, Reply>? {
     finished.outcome.is_true_to(@sent().has(finished.ticket))
   }
 
+  claim identical(result, old @ledger.events.items().first())
+  claim identical(
+    @ledger.events.items(),
+    old @ledger.events.items()[min(1, old @ledger.events.size)..],
+  )
+
+  // No command is given a second outcome, and once the events run out, only those that are still in
+  // line have had none.
+  claim if result is some(:finished(finished)) {
+    not (old self).reported().has(finished.ticket)
+      and @reported() == (old self).reported() + [finished.ticket]
+  } else {
+    @reported() == (old self).reported()
+  }
+
+  claim if result is none {
+    every ticket: Ticket {
+      if 0 <= Int(ticket) < @ledger.issued { @reported().has(ticket) or @is_open(ticket) }
+    }
+  }
+
   // Only a mode change's own outcome lets anything follow it.
   claim @mode_change
     == if old @mode_change is some(ticket)
@@ -418,6 +448,9 @@ pub spec fn Pipeline.expects<Command: Owned, Kind: Owned + Equal, Reply: Owned>(
 
 // The tickets that `next_to_send` has returned so far.
 pub spec fn Pipeline.sent(self) -> [Ticket] { @ledger.sent }
+
+// The tickets of the outcomes that `next_event` has returned so far.
+pub spec fn Pipeline.reported(self) -> [Ticket] { @ledger.reported }
 
 // Whether a command has been submitted and has no outcome yet.
 pub spec fn Pipeline.is_open(self, ticket: Ticket) -> Bool { @ledger.open.has(ticket) }
