@@ -1,0 +1,80 @@
+// The terms that pipeline.stet's claims are written in. None of this is compiled.
+
+part of pipeline
+
+// Whether a reply of this kind fits the answer that's due next.
+pub spec fn Pipeline.expects<Command: Owned, Kind: Owned + Equal, Reply: Owned>(
+  self,
+  kind: Kind,
+) -> Bool {
+  @in_flight.first() is some(head) and head.shape.expects(head.progress, kind)
+}
+
+// The tickets that `next_to_send` has returned so far.
+pub spec fn Pipeline.sent(self) -> [Ticket] { @ledger.sent }
+
+// The tickets of the outcomes that `next_event` has returned so far.
+pub spec fn Pipeline.reported(self) -> [Ticket] { @ledger.reported }
+
+// Whether a command has been submitted and has no outcome yet.
+pub spec fn Pipeline.is_open(self, ticket: Ticket) -> Bool { @ledger.open.has(ticket) }
+
+spec fn Pipeline.next_in_line(self) -> Entry<Kind>? {
+  @waiting.items().first_where(entry => @is_open(entry.ticket))
+}
+
+spec fn is_in_order<Kind: Owned>(entries: [Entry<Kind>]) -> Bool {
+  every later in 0..entries.size {
+    every earlier in 0..later { entries[earlier].ticket < entries[later].ticket }
+  }
+}
+
+// The number of entries before the first synchronization point.
+spec fn batch_size<Kind: Owned>(entries: [Entry<Kind>]) -> Int {
+  entries.find_where(entry => entry.is_sync_point) else entries.size
+}
+
+// What's left in flight once a reply has been offered to the first entry.
+spec fn after_reply<Kind: Owned>(entries: [Entry<Kind>], fit: Fit) -> [Entry<Kind>] {
+  head = entries.first() else return []
+  rest = entries[1..]
+  match fit {
+    :continues(progress) => [Entry { ..head, progress }] + rest
+    :completes | :fails_command => past_silent(rest)
+    :fails_batch => past_silent(rest[batch_size(rest)..])
+    :misfit => entries
+  }
+}
+
+spec fn past_silent<Kind: Owned>(entries: [Entry<Kind>]) -> [Entry<Kind>] {
+  if entries.first() is some(head) and head.shape.is_silent() {
+    past_silent(entries[1..])
+  } else {
+    entries
+  }
+}
+
+// Every entry, oldest first.
+spec fn Pipeline.line(self) -> [Entry<Kind>] { @in_flight.items() + @waiting.items() }
+
+spec fn has_ticket<Kind: Owned>(entries: [Entry<Kind>], ticket: Ticket) -> Bool {
+  any entry in entries { entry.ticket == ticket }
+}
+
+// Whether all that has happened to a ledger is that this batch's open commands were skipped.
+spec fn skips<Command: Owned, Kind: Owned, Reply: Owned>(
+  before: Ledger<Command, Reply>,
+  after: Ledger<Command, Reply>,
+  batch: [Entry<Kind>],
+) -> Bool {
+  after.issued == before.issued
+    and after.sent == before.sent
+    and after.reported == before.reported
+    and after.only_adds(
+      before,
+      event => event.skipped() is some(ticket) and has_ticket(batch, ticket),
+    )
+    and every ticket: Ticket {
+      after.open.has(ticket) == (before.open.has(ticket) and not has_ticket(batch, ticket))
+    }
+}
