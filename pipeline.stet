@@ -81,6 +81,10 @@ pub type Pipeline<Command: Owned, Kind: Owned, Reply: Owned> {
     Int(entry.ticket) < @ledger.issued and every ticket in @sent() { ticket < entry.ticket }
   }
 
+  claim every pub method except [next_to_send, receive, disconnect, reconnect] {
+    identical(@in_flight, old @in_flight)
+  }
+
   // Nothing is ever in flight behind a mode change, or ahead of one that travels alone.
   claim every at, entry in @in_flight.items() {
     if entry.travel != :pipelined {
@@ -92,6 +96,8 @@ pub type Pipeline<Command: Owned, Kind: Owned, Reply: Owned> {
   }
 
   claim every pub method except [next_to_send, next_event] { @mode_change == old @mode_change }
+
+  // While a failed batch is still being submitted, all that was in line has been skipped.
   claim if @is_skipping { @line().is_empty() and not @is_stopped }
 
 // `unsolicited` lists the kinds of reply that the server may send at any time.
@@ -159,6 +165,16 @@ pub fn Pipeline.next_to_send<Command: Owned + Copy, Kind: Owned, Reply: Owned>(
     result is none and @mode_change == old @mode_change
   }
 
+  // It takes its place behind those in flight, with the shape that it was submitted with.
+  claim identical(
+    @in_flight.items(),
+    if result is not none and (old self).next_in_line() is some(entry) {
+      past_silent(old @in_flight.items() + [entry])
+    } else {
+      old @in_flight.items()
+    },
+  )
+
   // Commands go out in order, each at most once, and never after their outcome.
   claim if result is some(outgoing) {
     (old self).is_open(outgoing.ticket)
@@ -193,7 +209,8 @@ pub fn Pipeline.receive<Command: Owned, Kind: Owned + Equal, Reply: Owned>(
     event => event.recipient() is none or event.recipient() == first?.ticket,
   )
   claim if first is some(head) and (old self).expects(kind) and (old self).is_open(head.ticket) {
-    @ledger.events.get(old @ledger.events.size) is some(event) and event.recipient() == head.ticket
+    @ledger.events.items().get(old @ledger.events.size) is some(event)
+      and event.recipient() == head.ticket
   }
 
   // Which command is first after that has nothing to do with which ones were canceled.
@@ -247,6 +264,13 @@ pub fn Pipeline.receive<Command: Owned, Kind: Owned + Equal, Reply: Owned>(
     old @ledger,
     event => event.recipient() is none or event.recipient() == first?.ticket,
   )
+  prove if first is some(oldest)
+      and (old self).expects(kind)
+      and (old self).is_open(oldest.ticket) {
+    @ledger.events.items().get(old @ledger.events.size) is some(event)
+      and event.recipient() == oldest.ticket
+  }
+
   @pass_silent_commands()
 }
 
@@ -268,6 +292,9 @@ pub fn Pipeline.cancel(edit self, ticket: Ticket) -> Cancellation {
 
   claim (result == :already_finished) == not (old self).is_open(ticket)
   claim (result == :refused) == @is_open(ticket)
+  claim (result == :refused)
+    == (old @ledger.open.get(ticket) is some(was)
+      and (@mode_change == ticket or (was.is_sync_point and not @sent().has(ticket))))
 
   open = @ledger.open.get(ticket) else return :already_finished
   is_sent = open.is_sent
@@ -395,6 +422,7 @@ fn Pipeline.pass_silent_commands(edit self) {
 // The rest of a batch can be in flight, waiting, or not even submitted yet.
 fn Pipeline.skip_batch(edit self) {
   proved require not @is_stopped
+
   spec line = (old self).line()
   spec batch = line[..batch_size(line)]
   claim @line() == line[batch.size..] and @is_skipping == (batch.size == line.size)
