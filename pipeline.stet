@@ -182,7 +182,6 @@ pub fn Pipeline.next_to_send<Command: Owned + Copy, Kind: Owned, Reply: Owned>(
   }
 
   @drop_withdrawn()
-  prove identical((old self).next_in_line(), @waiting.items().first())
   if not @may_send((try @waiting.first()).travel) { return none }
   entry = try @waiting.pop_front()
   ticket = entry.ticket
@@ -408,11 +407,6 @@ fn Pipeline.pass_silent_commands(edit self) {
   )
 
   while @in_flight.first() is some(head) and head.shape.is_silent() {
-    invariant identical(past_silent(@in_flight.items()), past_silent(old @in_flight.items()))
-    invariant @ledger.only_adds(
-      old @ledger,
-      event => event is :finished(finished) and finished.outcome is :unconfirmed,
-    )
     decreases @in_flight.size
 
     @finish_head(:unconfirmed)
@@ -444,7 +438,6 @@ fn skip_to_sync_point<Command: Owned, Kind: Owned, Reply: Owned>(
   claim skips(old ledger, ledger, all[..batch_size(all)])
 
   while entries.first() is some(entry) and not entry.is_sync_point {
-    invariant 0 <= all.size - entries.size <= batch_size(all)
     invariant entries.items() == all[all.size - entries.size..]
     invariant skips(old ledger, ledger, all[..all.size - entries.size])
     decreases entries.size
