@@ -23,6 +23,22 @@ pub type Outcome<Reply: Owned> =
   // The pipeline stopped after it was sent, and before its whole answer came.
   | may_have_run
 
+// Prints just the case's name, since a reply may hold what a log mustn't.
+pub Outcome<Reply: Owned> is Shown {
+  fn text(self) -> Text {
+    match self {
+      :answered(_) => "answered"
+      :failed(_) => "failed"
+      :unconfirmed => "unconfirmed"
+      :skipped => "skipped"
+      :withdrawn => "withdrawn"
+      :abandoned => "abandoned"
+      :unsent => "unsent"
+      :may_have_run => "may_have_run"
+    }
+  }
+}
+
 // A command's one outcome. The command is given back, so that it can be submitted again.
 pub data Finished<Command: Owned, Reply: Owned> {
   ticket: Ticket,

@@ -12,6 +12,11 @@ test "a message's envelope goes out at once, and its body only when it's asked f
   expect not printed().contains("Running late.")
 }
 
+test "an outcome prints without its reply" {
+  expect printed().contains("    RCPT TO:<nobody@example.com>: failed\n")
+  expect printed().contains("    DATA: answered\n")
+}
+
 test "the commands that were cut off are told apart" {
   expect printed().ends_with("    DATA: may_have_run\n    QUIT: unsent\n")
 }
