@@ -85,6 +85,11 @@ pub type Pipeline<Command: Owned, Kind: Owned, Reply: Owned> {
     identical(@in_flight, old @in_flight)
   }
 
+  // Only `receive` gives a command a reply.
+  claim every pub method except [receive, next_event] {
+    @ledger.only_adds(old @ledger, event => event.recipient() is none)
+  }
+
   // Nothing is ever in flight behind a mode change, or ahead of one that travels alone.
   claim every at, entry in @in_flight.items() {
     if entry.travel != :pipelined {
@@ -220,7 +225,7 @@ pub fn Pipeline.receive<Command: Owned, Kind: Owned + Equal, Reply: Owned>(
     )
   }
 
-  // An error that fails a batch ends the rest of it, and nothing else is ever skipped.
+  // An error that fails a batch ends the rest of it, and no reply skips anything else.
   spec rest = (old self).line()[min(1, old @in_flight.size)..]
   spec batch = rest[..batch_size(rest)]
   spec fails_batch =
