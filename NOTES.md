@@ -23,6 +23,7 @@
 7. Commands are sent in the order that they were submitted, and none is sent twice.
 
 ## Other rules
+- Replies that come after the pipeline has stopped are dropped, even unsolicited ones.
 - `reconnect` resubmits nothing, and keeps the events that haven't been taken.
 - Parts that came before a cancel are still delivered, ahead of the outcome.
 - An abandoned command's answer still has to fit its shape, and its error still skips its batch.
