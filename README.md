@@ -106,9 +106,9 @@ sent, `cancel` refuses it, and the way to give up is `disconnect`.
 ## Batches
 A batch ends at a command that's submitted with `is_sync_point: true`. A `:skips_batch` error skips
 every command up to that one, including those that you submit later. So end the failed batch before you
-retry its commands. If the synchronization point itself gets such an error, it skips nothing and waits
-for the rest of its answer. It can't be canceled until it's sent, and canceling any other command leaves
-the rest of its batch to run.
+retry its commands. If the synchronization point itself gets such an error, it skips nothing and goes
+straight to the last stage of its shape, as after a `:finishes_answer` error. It can't be canceled until
+it's sent, and canceling any other command leaves the rest of its batch to run.
 
 ## What's proved
 These hold for any calls in any order. The code is generic, and the proofs are checked with Int commands

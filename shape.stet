@@ -9,7 +9,7 @@ pub type AfterError =
   // It still closes this answer, so the command goes on to the last stage of its shape.
   | finishes_answer
   // It ignores every command up to the next synchronization point. A synchronization point that
-  // gets such an error has nothing left to skip, and finishes its answer.
+  // gets such an error has nothing left to skip, and goes on to its last stage.
   | skips_batch
 
 // Any number of `parts`, and then one of `ends`.
@@ -85,6 +85,35 @@ internal fn Shape.fit<Kind: Owned + Equal>(
     not is_sync_point and any rule in @errors { rule.kind == kind and rule.after == :skips_batch }
   }
 
+  // An error is never forgotten, and never made up.
+  spec error = @error_at(progress, kind)
+  spec has_failed = progress.has_failed or error is not none
+  claim if result is :continues(next) { next.has_failed == has_failed }
+  claim if result is :fails_command | :fails_batch { has_failed }
+
+  // An end closes its stage, and a part stays in it.
+  claim if @stages.get(progress.stage) is some(current) {
+    if current.ends.has(kind) {
+      if progress.stage == @stages.size - 1 {
+        result is :completes | :fails_command
+      } else {
+        result is :continues(next) and next.stage == progress.stage + 1
+      }
+    } else if current.parts.has(kind) {
+      result == :continues(progress)
+    }
+  }
+
+  claim if error is some(after) {
+    if after == :ends_answer {
+      result is :fails_command
+    } else if after == :skips_batch and not is_sync_point {
+      result is :fails_batch
+    } else {
+      result is :continues(next) and next.stage == @stages.size - 1
+    }
+  }
+
   stage = @stages.get(progress.stage) else panic("a silent command is never offered a reply")
   last = @stages.size - 1
   if stage.ends.has(kind) {
@@ -108,4 +137,11 @@ internal fn Shape.fit<Kind: Owned + Equal>(
 internal spec fn Shape.expects<Kind: Owned + Equal>(self, progress: Progress, kind: Kind) -> Bool {
   @stages.get(progress.stage) is some(stage)
     and (stage.parts.has(kind) or stage.ends.has(kind) or any rule in @errors { rule.kind == kind })
+}
+
+// What the server does next, if a reply of this kind is an error at this point in the answer.
+spec fn Shape.error_at<Kind: Owned + Equal>(self, progress: Progress, kind: Kind) -> AfterError? {
+  stage = try @stages.get(progress.stage)
+  if stage.ends.has(kind) or stage.parts.has(kind) { return none }
+  @errors.first_where(rule => rule.kind == kind)?.after
 }

@@ -55,6 +55,27 @@ test "an error fails its batch, unless it comes at a synchronization point" {
   expect last_fit(shape, [:error, :ready], is_sync_point: true) == :fails_command
 }
 
+// A header, rows until they're done, and then more rows until the server is ready.
+const three_stages: Shape<Kind> = rows.then(Shape.many([:row], until: [:ready]))
+
+test "an answer that has had an error still fails after more parts" {
+  shape = three_stages.or_error([:error], :finishes_answer)
+  expect last_fit(shape, [:header, :error, :row, :ready]) == :fails_command
+}
+
+test "an error that doesn't end the answer goes straight to its last stage" {
+  is_sync_point = each(false, true)
+  after = if is_sync_point {
+    each(AfterError.finishes_answer, AfterError.skips_batch)
+  } else {
+    :finishes_answer
+  }
+
+  shape = three_stages.or_error([:error], after)
+  expect last_fit(shape, [:error, :ready], is_sync_point) == :fails_command
+  expect last_fit(shape, [:error, each(:header, :done)], is_sync_point) == :misfit
+}
+
 test "joined shapes share their errors" {
   shape = Shape<Kind>.one([:header]).then(Shape<Kind>.one([:done]).or_error([:error]))
   expect last_fit(shape, [:error]) == :fails_command
