@@ -23,25 +23,44 @@ pub type Shape<Kind: Owned> { stages: List<Stage<Kind>>, errors: List<ErrorRule<
 pub type ReplyCount = Int where it >= 1
 
 // No reply at all, whether the command works or not.
-pub fn Shape.silent() -> Shape<Kind> { Shape { stages: [] } }
+pub fn Shape.silent() -> Shape<Kind> {
+  claim result.stages.is_empty() and result.errors.is_empty()
 
-pub fn Shape.is_silent(self) -> Bool { @stages.is_empty() }
+  Shape { stages: [] }
+}
+
+pub fn Shape.is_silent(self) -> Bool {
+  claim result == (@stages.size == 0)
+
+  @stages.is_empty()
+}
 
 // One reply, of any of these kinds.
-pub fn Shape.one<Kind: Owned + Copy>(kinds: [Kind]) -> Shape<Kind> { Shape.many([], kinds) }
+pub fn Shape.one<Kind: Owned + Copy>(kinds: [Kind]) -> Shape<Kind> {
+  claim result.repeats(1, parts: [], ends: kinds)
+
+  Shape.many([], kinds)
+}
 
 // Any number of `parts`, in any order, and then one reply of a kind in `until`.
 pub fn Shape.many<Kind: Owned + Copy>(parts: [Kind], until: [Kind]) -> Shape<Kind> {
+  claim result.repeats(1, parts, ends: until)
+
   Shape { stages: [Stage { parts: copy parts, ends: copy until }] }
 }
 
 // A known number of replies, each of any of these kinds.
 pub fn Shape.exactly<Kind: Owned + Copy>(count: ReplyCount, kinds: [Kind]) -> Shape<Kind> {
+  claim result.repeats(count, parts: [], ends: kinds)
+
   Shape { stages: List.filled(count, Stage<Kind> { parts: [], ends: copy kinds }) }
 }
 
 // This shape's replies, and then those of `next`. The errors of both apply to the whole answer.
 pub fn Shape.then(take self, take next: Shape<Kind>) -> Shape<Kind> {
+  claim identical(result.stages, old @stages + old next.stages)
+  claim identical(result.errors, old @errors + old next.errors)
+
   @stages.append(take next.stages)
   @errors.append(take next.errors)
   self
@@ -55,6 +74,8 @@ pub fn Shape.or_error<Kind: Owned + Copy>(
 ) -> Shape<Kind> {
   // If a command only replied when it failed, nobody could tell its error from the next command's.
   require not @is_silent()
+  claim identical(result.stages, old @stages)
+  claim identical(result.errors, old @errors + kinds.map(kind => ErrorRule { kind, after }))
 
   for kind in kinds { @errors.push(ErrorRule { kind, after }) }
   self
@@ -144,4 +165,11 @@ spec fn Shape.error_at<Kind: Owned + Equal>(self, progress: Progress, kind: Kind
   stage = try @stages.get(progress.stage)
   if stage.ends.has(kind) or stage.parts.has(kind) { return none }
   @errors.first_where(rule => rule.kind == kind)?.after
+}
+
+// Whether a shape is just this stage, so many times over, with no errors.
+spec fn Shape.repeats(self, count: Int, parts: [Kind], ends: [Kind]) -> Bool {
+  @stages.size == count and @errors.is_empty() and every stage in @stages {
+    identical(stage.parts, parts) and identical(stage.ends, ends)
+  }
 }
