@@ -105,8 +105,14 @@ pub type Pipeline<Command: Owned, Kind: Owned, Reply: Owned> {
   // While a failed batch is still being submitted, all that was in line has been skipped.
   claim if @is_skipping { @line().is_empty() and not @is_stopped }
 
+  claim every pub method { identical(@unsolicited, old @unsolicited) }
+
 // `unsolicited` lists the kinds of reply that the server may send at any time.
 pub fn Pipeline.new(take unsolicited: List<Kind> = []) -> Pipeline<Command, Kind, Reply> {
+  claim identical(result.unsolicited, old unsolicited)
+  claim result.is_fresh() and result.mode_change is none
+  claim result.ledger.issued == 0 and result.ledger.events.is_empty()
+
   Pipeline { unsolicited, ledger: Ledger.new() }
 }
 
@@ -206,6 +212,19 @@ pub fn Pipeline.receive<Command: Owned, Kind: Owned + Equal, Reply: Owned>(
   claim if old @is_stopped { identical(self, old self) }
   claim @is_stopped == (old @is_stopped or not ((old self).expects(kind) or @unsolicited.has(kind)))
 
+  // An unsolicited message is passed on, and changes nothing else.
+  claim if not old @is_stopped and not (old self).expects(kind) and @unsolicited.has(kind) {
+    identical(self, Pipeline { ..old self, ledger: @ledger })
+      and identical(@ledger.open, old @ledger.open)
+      and identical(@events(), (old self).events() + [:unsolicited(old reply)])
+  }
+
+  // The reply that stops the pipeline is reported too, after the outcomes.
+  claim if @is_stopped and not old @is_stopped {
+    @events().size > (old self).events().size
+      and identical(@events()[@events().size - 1], :unexpected(old reply))
+  }
+
   // The reply goes to the first command in flight or to none, and it does go there if it fits.
   spec first = old @in_flight.items().first()
   claim @ledger.only_adds(
@@ -261,7 +280,7 @@ pub fn Pipeline.receive<Command: Owned, Kind: Owned + Equal, Reply: Owned>(
       )
       @skip_batch()
     }
-    :misfit => @receive_unclaimed(kind, reply)
+    :misfit => return @receive_unclaimed(kind, reply)
   }
 
   prove @ledger.only_adds(

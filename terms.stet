@@ -19,6 +19,14 @@ pub spec fn Pipeline.reported(self) -> [Ticket] { @ledger.reported }
 // Whether a command has been submitted and has no outcome yet.
 pub spec fn Pipeline.is_open(self, ticket: Ticket) -> Bool { @ledger.open.has(ticket) }
 
+// The events that haven't been taken yet, oldest first.
+spec fn Pipeline.events(self) -> [Event<Command, Reply>] { @ledger.events.items() }
+
+// Whether it's running, with nothing in line and no failed batch.
+spec fn Pipeline.is_fresh(self) -> Bool {
+  @line().is_empty() and @ledger.open.is_empty() and not @is_skipping and not @is_stopped
+}
+
 spec fn Pipeline.next_in_line(self) -> Entry<Kind>? {
   @waiting.items().first_where(entry => @is_open(entry.ticket))
 }

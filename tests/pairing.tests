@@ -1,5 +1,5 @@
 import pipeline { Shape }
-import ./helpers { Kind, events, new_line, rows, sent, simple }
+import ./helpers { Kind, Line, events, new_line, rows, sent, simple }
 
 test "commands are sent ahead, and replies pair with them in order" {
   var line = new_line()
@@ -24,6 +24,22 @@ test "parts are passed on as they come, and unsolicited messages can fall betwee
   line.receive(:ok, "2")
   line.receive(:row, "3")
   expect events(edit line) == ["a answered 2", "#1 part 3"]
+}
+
+test "every kind that's listed as unsolicited is passed on, and no other" {
+  var line = Line.new(unsolicited: [:notice, :ready, :row])
+  if each(false, true) { line.reconnect() }
+  line.receive(:row, "1")
+  line.receive(:ready, "2")
+  line.receive(:notice, "3")
+  line.receive(:ok, "4")
+  expect events(edit line) == ["unsolicited 1", "unsolicited 2", "unsolicited 3", "unexpected 4"]
+}
+
+test "no kind is unsolicited unless it's listed" {
+  var line = Line.new()
+  line.receive(each(Kind.all), "1")
+  expect events(edit line) == ["unexpected 1"]
 }
 
 test "a kind that the oldest command expects is its reply, even if it can be unsolicited" {
