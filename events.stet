@@ -85,3 +85,8 @@ pub spec fn Event.skipped(self) -> Ticket? {
 pub spec fn Event.is_outcome_of(self, ticket: Ticket) -> Bool {
   self is :finished(finished) and finished.ticket == ticket
 }
+
+// Whether an event is an outcome that says that the pipeline stopped.
+pub spec fn Event.is_cut_off(self) -> Bool {
+  self is :finished(finished) and finished.outcome is :unsent | :may_have_run
+}

@@ -76,19 +76,12 @@ internal fn Ledger.finish(edit self, ticket: Ticket, take outcome: Outcome<Reply
 
 // Gives every open command an outcome that says whether it was sent, oldest first.
 internal fn Ledger.cut_off_all(edit self) {
-  claim @open.is_empty()
-  claim @only_adds(
-    old self,
-    event => event is :finished(finished) and finished.outcome is :unsent | :may_have_run,
-  )
+  claim @cuts_off(old self)
   claim @issued == old @issued and @sent == old @sent and @reported == old @reported
 
   tickets = @open.keys().sorted()
   for at, ticket in tickets {
-    invariant @only_adds(
-      old self,
-      event => event is :finished(finished) and finished.outcome is :unsent | :may_have_run,
-    )
+    invariant @only_adds(old self, event => event.is_cut_off())
     invariant every other: Ticket {
       if @open.has(other) { tickets[at..].has(other) }
     }
@@ -113,4 +106,10 @@ internal spec fn Ledger.only_adds(
   earlier.events.size <= @events.size
     and identical(@events.items()[..earlier.events.size], earlier.events.items())
     and every at in earlier.events.size..@events.size { describes(@events.items()[at]) }
+}
+
+// Whether every command of an earlier ledger has its outcome, and each one since is `unsent` or
+// `may_have_run`.
+internal spec fn Ledger.cuts_off(self, earlier: Ledger<Command, Reply>) -> Bool {
+  @open.is_empty() and @only_adds(earlier, event => event.is_cut_off())
 }

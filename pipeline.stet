@@ -105,6 +105,16 @@ pub type Pipeline<Command: Owned, Kind: Owned, Reply: Owned> {
   // While a failed batch is still being submitted, all that was in line has been skipped.
   claim if @is_skipping { @line().is_empty() and not @is_stopped }
 
+  // No other call stops or starts a pipeline, or fails or ends a batch.
+  claim every pub method except [receive, disconnect, reconnect] { @is_stopped == old @is_stopped }
+  claim every pub method except [submit, receive, disconnect, reconnect] {
+    @is_skipping == old @is_skipping
+  }
+
+  // No ticket is used twice, and only `next_to_send` sends.
+  claim every pub method except [submit] { @ledger.issued == old @ledger.issued }
+  claim every pub method except [next_to_send] { @sent() == (old self).sent() }
+
   claim every pub method { identical(@unsolicited, old @unsolicited) }
 
 // `unsolicited` lists the kinds of reply that the server may send at any time.
@@ -219,7 +229,11 @@ pub fn Pipeline.receive<Command: Owned, Kind: Owned + Equal, Reply: Owned>(
       and identical(@events(), (old self).events() + [:unsolicited(old reply)])
   }
 
-  // The reply that stops the pipeline is reported too, after the outcomes.
+  // The reply that stops the pipeline is reported too, after the outcomes of what it cut off.
+  claim if @is_stopped and not old @is_stopped {
+    every at in (old self).events().size..@events().size - 1 { @events()[at].is_cut_off() }
+  }
+
   claim if @is_stopped and not old @is_stopped {
     @events().size > (old self).events().size
       and identical(@events()[@events().size - 1], :unexpected(old reply))
@@ -371,7 +385,7 @@ pub fn Pipeline.next_event(edit self) -> Event<Command, Reply>? {
 // Stops the pipeline because its connection is gone. Each command that has no outcome yet ends as
 // `unsent` or `may_have_run`.
 pub fn Pipeline.disconnect(edit self) {
-  claim @is_stopped
+  claim @is_stopped and @ledger.cuts_off(old @ledger)
 
   @is_stopped = true
   @is_skipping = false
@@ -383,6 +397,9 @@ pub fn Pipeline.disconnect(edit self) {
 // Disconnects, and then starts again for a new connection. Unlike a new pipeline, this one goes on
 // counting its tickets, so an old ticket can't be mistaken for a new command's.
 pub fn Pipeline.reconnect(edit self) {
+  // Nothing from the old connection is left to take the new one's replies, or to be sent on it.
+  claim @is_fresh() and @ledger.cuts_off(old @ledger)
+
   @disconnect()
   @is_stopped = false
 }

@@ -25,6 +25,18 @@ test "disconnecting again adds nothing, and late replies are ignored" {
   expect events(edit line) == ["a may_have_run"]
 }
 
+test "reconnecting cuts off what was in line, and keeps the events that haven't been taken" {
+  var line = new_line()
+  line.submit("a", rows)
+  _ = sent(edit line)
+  line.submit("b", simple)
+  line.receive(:row, "1")
+  line.reconnect()
+  expect sent(edit line) == [] and line.in_flight_count() == 0
+  line.receive(:ok, "2")
+  expect events(edit line) == ["#0 part 1", "a may_have_run", "b unsent", "unexpected 2"]
+}
+
 test "a new connection starts with nothing due, and with new tickets" {
   var line = new_line()
   first = line.submit("a", simple)
