@@ -90,3 +90,7 @@ pub spec fn Event.is_outcome_of(self, ticket: Ticket) -> Bool {
 pub spec fn Event.is_cut_off(self) -> Bool {
   self is :finished(finished) and finished.outcome is :unsent | :may_have_run
 }
+
+pub spec fn Event.is_unconfirmed(self) -> Bool {
+  self is :finished(finished) and finished.outcome is :unconfirmed
+}

@@ -90,6 +90,11 @@ pub type Pipeline<Command: Owned, Kind: Owned, Reply: Owned> {
     @ledger.only_adds(old @ledger, event => event.recipient() is none)
   }
 
+  // `skipped` tells the user that a command didn't run, so only a failed batch may give it.
+  claim every pub method except [submit, receive, next_event] {
+    @ledger.only_adds(old @ledger, event => event.skipped() is none)
+  }
+
   // Nothing is ever in flight behind a mode change, or ahead of one that travels alone.
   claim every at, entry in @in_flight.items() {
     if entry.travel != :pipelined {
@@ -150,6 +155,17 @@ pub fn Pipeline.submit(
       },
   )
 
+  // The only event is its own outcome, if it isn't put in line.
+  claim identical(
+    @events(),
+    (old self).events()
+      + if @is_open(result) {
+        []
+      } else {
+        [ending(result, old command, if @is_stopped { :unsent } else { :skipped })]
+      },
+  )
+
   ticket = @ledger.add(command, is_sync_point)
   if @is_stopped {
     @ledger.finish(ticket, :unsent)
@@ -201,6 +217,9 @@ pub fn Pipeline.next_to_send<Command: Owned + Copy, Kind: Owned, Reply: Owned>(
     (old self).is_open(outgoing.ticket)
       and every ticket in (old self).sent() { ticket < outgoing.ticket }
   }
+
+  // Sending ends no command but a silent one.
+  claim @ledger.only_adds(old @ledger, event => event.is_unconfirmed())
 
   @drop_withdrawn()
   if not @may_send((try @waiting.first()).travel) { return none }
@@ -333,6 +352,19 @@ pub fn Pipeline.cancel(edit self, ticket: Ticket) -> Cancellation {
     == (old @ledger.open.get(ticket) is some(was)
       and (@mode_change == ticket or (was.is_sync_point and not @sent().has(ticket))))
 
+  // The outcome says whether the command was sent, and a cancel that doesn't work changes nothing.
+  claim if result == :canceled {
+    old @ledger.open.get(ticket) is some(was)
+      and identical(
+        @events(),
+        (old self).events() + [
+          ending(ticket, was.command, if @sent().has(ticket) { :abandoned } else { :withdrawn }),
+        ],
+      )
+  } else {
+    identical(self, old self)
+  }
+
   open = @ledger.open.get(ticket) else return :already_finished
   is_sent = open.is_sent
   if @mode_change == ticket or (open.is_sync_point and not is_sent) { return :refused }
@@ -442,10 +474,7 @@ fn Pipeline.pass_silent_commands(edit self) {
   }
 
   claim identical(self, Pipeline { ..old self, in_flight: @in_flight, ledger: @ledger })
-  claim @ledger.only_adds(
-    old @ledger,
-    event => event is :finished(finished) and finished.outcome is :unconfirmed,
-  )
+  claim @ledger.only_adds(old @ledger, event => event.is_unconfirmed())
 
   while @in_flight.first() is some(head) and head.shape.is_silent() {
     decreases @in_flight.size

@@ -86,3 +86,12 @@ spec fn skips<Command: Owned, Kind: Owned, Reply: Owned>(
       after.open.has(ticket) == (before.open.has(ticket) and not has_ticket(batch, ticket))
     }
 }
+
+// The event that gives a command this outcome.
+spec fn ending<Command: Owned, Reply: Owned>(
+  ticket: Ticket,
+  command: Command,
+  outcome: Outcome<Reply>,
+) -> Event<Command, Reply> {
+  :finished(Finished { ticket, command, outcome })
+}
