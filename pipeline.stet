@@ -269,6 +269,31 @@ pub fn Pipeline.receive<Command: Owned, Kind: Owned + Equal, Reply: Owned>(
       and event.recipient() == head.ticket
   }
 
+  // The user gets that very reply, and is told truly whether it ends the command, and how.
+  claim if first is some(head)
+      and (old self).expects(kind)
+      and old @ledger.open.get(head.ticket) is some(was) {
+    identical(
+      @events().get((old self).events().size),
+      some(
+        delivery(
+          head.ticket,
+          was.command,
+          head.shape.fit(head.progress, kind, head.is_sync_point),
+          old reply,
+        )
+      ),
+    )
+  }
+
+  // It's delivered only once, and not at all if its command was canceled.
+  claim if first is some(head) and (old self).expects(kind) {
+    every at in (old self).events().size + (if (old self).is_open(head.ticket) { 1 } else { 0 })
+        ..@events().size {
+      @events()[at].is_unconfirmed() or @events()[at].skipped() is not none
+    }
+  }
+
   // Which command is first after that has nothing to do with which ones were canceled.
   claim if first is some(head) and not @is_stopped {
     identical(

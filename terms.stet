@@ -95,3 +95,18 @@ spec fn ending<Command: Owned, Reply: Owned>(
 ) -> Event<Command, Reply> {
   :finished(Finished { ticket, command, outcome })
 }
+
+// The event that passes a reply on to its command.
+spec fn delivery<Command: Owned, Reply: Owned>(
+  ticket: Ticket,
+  command: Command,
+  fit: Fit,
+  reply: Reply,
+) -> Event<Command, Reply> {
+  match fit {
+    :continues(_) => :part(ticket, reply)
+    :completes => ending(ticket, command, :answered(reply))
+    :fails_command | :fails_batch => ending(ticket, command, :failed(reply))
+    :misfit => :unexpected(reply)
+  }
+}
