@@ -14,6 +14,8 @@ internal type Ledger<Command: Owned, Reply: Owned> {
   // The commands that have no outcome yet.
   pub readonly open: Map<Ticket, OpenCommand<Command>> = Map(),
   pub readonly events: Deque<Event<Command, Reply>> = Deque(),
+  // Every command as it was when it was added, in the order of their tickets.
+  pub readonly added: ProofOnly<List<OpenCommand<Command>>> = proof_only([]),
   // The ticket of each command that has been handed out for sending.
   pub readonly sent: ProofOnly<List<Ticket>> = proof_only([]),
   // The ticket of each outcome that the user has taken.
@@ -33,11 +35,19 @@ internal type Ledger<Command: Owned, Reply: Owned> {
     if event is :finished(finished) { finished.outcome.is_true_to(@sent.has(finished.ticket)) }
   }
 
+  // A ticket always stays with its own command.
+  claim @added.size == @issued
+  claim every ticket, entry in @open { @is_ticket_of(ticket, entry.command) }
+  claim every event in @events {
+    if event is :finished(finished) { @is_ticket_of(finished.ticket, finished.command) }
+  }
+
 internal fn Ledger.new() -> Ledger<Command, Reply> { Ledger {} }
 
 internal fn Ledger.add(edit self, take command: Command, is_sync_point: Bool = false) -> Ticket {
   ticket = Ticket(@issued)
   @issued += 1
+  @added = proof_only(@added + [OpenCommand { command, is_sync_point, is_sent: false }])
   @open[ticket] = OpenCommand { command, is_sync_point, is_sent: false }
   ticket
 }
@@ -78,6 +88,7 @@ internal fn Ledger.finish(edit self, ticket: Ticket, take outcome: Outcome<Reply
 internal fn Ledger.cut_off_all(edit self) {
   claim @cuts_off(old self)
   claim @issued == old @issued and @sent == old @sent and @reported == old @reported
+  claim identical(@added, old @added)
 
   tickets = @open.keys().sorted()
   for at, ticket in tickets {
@@ -112,4 +123,9 @@ internal spec fn Ledger.only_adds(
 // `may_have_run`.
 internal spec fn Ledger.cuts_off(self, earlier: Ledger<Command, Reply>) -> Bool {
   @open.is_empty() and @only_adds(earlier, event => event.is_cut_off())
+}
+
+// Whether this is the command that was given this ticket.
+internal spec fn Ledger.is_ticket_of(self, ticket: Ticket, command: Command) -> Bool {
+  0 <= Int(ticket) < @added.size and identical(@added[Int(ticket)].command, command)
 }

@@ -117,7 +117,10 @@ pub type Pipeline<Command: Owned, Kind: Owned, Reply: Owned> {
   }
 
   // No ticket is used twice, and only `next_to_send` sends.
-  claim every pub method except [submit] { @ledger.issued == old @ledger.issued }
+  claim every pub method except [submit] {
+    @ledger.issued == old @ledger.issued and identical(@ledger.added, old @ledger.added)
+  }
+
   claim every pub method except [next_to_send] { @sent() == (old self).sent() }
 
   claim every pub method { identical(@unsolicited, old @unsolicited) }
@@ -143,6 +146,8 @@ pub fn Pipeline.submit(
 ) -> ignorable Ticket {
   spec is_skipped = old @is_skipping and not is_sync_point
   claim Int(result) == old @ledger.issued and @ledger.issued == old @ledger.issued + 1
+  claim @is_ticket_of(result, old command)
+  claim identical(@ledger.added[..Int(result)], old @ledger.added)
   claim @is_open(result) == not (@is_stopped or is_skipped)
   claim @is_skipping == is_skipped
   claim identical(
@@ -217,6 +222,8 @@ pub fn Pipeline.next_to_send<Command: Owned + Copy, Kind: Owned, Reply: Owned>(
     (old self).is_open(outgoing.ticket)
       and every ticket in (old self).sent() { ticket < outgoing.ticket }
   }
+
+  claim if result is some(outgoing) { @is_ticket_of(outgoing.ticket, outgoing.command) }
 
   // Sending ends no command but a silent one.
   claim @ledger.only_adds(old @ledger, event => event.is_unconfirmed())
@@ -401,6 +408,7 @@ pub fn Pipeline.cancel(edit self, ticket: Ticket) -> Cancellation {
 pub fn Pipeline.next_event(edit self) -> Event<Command, Reply>? {
   claim if result is some(:finished(finished)) {
     finished.outcome.is_true_to(@sent().has(finished.ticket))
+      and @is_ticket_of(finished.ticket, finished.command)
   }
 
   claim identical(result, old @ledger.events.items().first())

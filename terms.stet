@@ -10,6 +10,11 @@ pub spec fn Pipeline.expects<Command: Owned, Kind: Owned + Equal, Reply: Owned>(
   @in_flight.first() is some(head) and head.shape.expects(head.progress, kind)
 }
 
+// Whether this is the command that was submitted with this ticket.
+pub spec fn Pipeline.is_ticket_of(self, ticket: Ticket, command: Command) -> Bool {
+  @ledger.is_ticket_of(ticket, command)
+}
+
 // The tickets that `next_to_send` has returned so far.
 pub spec fn Pipeline.sent(self) -> [Ticket] { @ledger.sent }
 
@@ -76,6 +81,7 @@ spec fn skips<Command: Owned, Kind: Owned, Reply: Owned>(
   batch: [Entry<Kind>],
 ) -> Bool {
   after.issued == before.issued
+    and identical(after.added, before.added)
     and after.sent == before.sent
     and after.reported == before.reported
     and after.only_adds(
