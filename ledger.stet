@@ -37,7 +37,10 @@ internal type Ledger<Command: Owned, Reply: Owned> {
 
   // A ticket always stays with its own command.
   claim @added.size == @issued
-  claim every ticket, entry in @open { @is_ticket_of(ticket, entry.command) }
+  claim every ticket, entry in @open {
+    @is_ticket_of(ticket, entry.command) and entry.is_sync_point == @is_sync_point(ticket)
+  }
+
   claim every event in @events {
     if event is :finished(finished) { @is_ticket_of(finished.ticket, finished.command) }
   }
@@ -128,4 +131,9 @@ internal spec fn Ledger.cuts_off(self, earlier: Ledger<Command, Reply>) -> Bool 
 // Whether this is the command that was given this ticket.
 internal spec fn Ledger.is_ticket_of(self, ticket: Ticket, command: Command) -> Bool {
   0 <= Int(ticket) < @added.size and identical(@added[Int(ticket)].command, command)
+}
+
+// Whether this ticket's command was added as a synchronization point.
+internal spec fn Ledger.is_sync_point(self, ticket: Ticket) -> Bool {
+  @added.get(Int(ticket)) is some(entry) and entry.is_sync_point
 }

@@ -85,6 +85,18 @@ pub type Pipeline<Command: Owned, Kind: Owned, Reply: Owned> {
     identical(@in_flight, old @in_flight)
   }
 
+  // Commands that are waiting only leave from the front, and the rest stay as they were submitted.
+  claim every pub method except [submit] { ends_with(old @waiting.items(), @waiting.items()) }
+
+  // Two batches are never joined, since a synchronization point can't lose its turn to be sent.
+  claim every entry in @waiting {
+    entry.is_sync_point == @ledger.is_sync_point(entry.ticket)
+      and (@is_open(entry.ticket) or not entry.is_sync_point)
+  }
+
+  // Only `cancel` ends a command that's still in line.
+  claim every pub method except [submit, cancel] { @spares_line(old self) }
+
   // Only `receive` gives a command a reply.
   claim every pub method except [receive, next_event] {
     @ledger.only_adds(old @ledger, event => event.recipient() is none)
@@ -359,6 +371,7 @@ pub fn Pipeline.receive<Command: Owned, Kind: Owned + Equal, Reply: Owned>(
       and event.recipient() == oldest.ticket
   }
 
+  prove @spares_line(old self)
   @pass_silent_commands()
 }
 
@@ -494,6 +507,7 @@ fn Pipeline.drop_withdrawn(edit self) {
 
 fn Pipeline.finish_head(edit self, take outcome: Outcome<Reply>) {
   proved require outcome.is_true_to(was_sent: true)
+  claim @spares_line(old self)
 
   head = @in_flight.pop_front() else panic("the caller has just looked at the first command")
   @ledger.finish(head.ticket, outcome)
@@ -502,9 +516,12 @@ fn Pipeline.finish_head(edit self, take outcome: Outcome<Reply>) {
 // A command that expects no reply is done as soon as it's the first in flight.
 fn Pipeline.pass_silent_commands(edit self) {
   claim identical(@in_flight.items(), past_silent(old @in_flight.items()))
+  claim ends_with(old @in_flight.items(), @in_flight.items())
   claim every ticket: Ticket {
     if @is_open(ticket) { (old self).is_open(ticket) }
   }
+
+  claim @spares_line(old self)
 
   claim identical(self, Pipeline { ..old self, in_flight: @in_flight, ledger: @ledger })
   claim @ledger.only_adds(old @ledger, event => event.is_unconfirmed())
@@ -525,6 +542,7 @@ fn Pipeline.skip_batch(edit self) {
   claim @line() == line[batch.size..] and @is_skipping == (batch.size == line.size)
   claim @in_flight.items() == old @in_flight.items()[batch_size(old @in_flight.items())..]
   claim skips(old @ledger, @ledger, batch)
+  claim @spares_line(old self)
 
   skip_to_sync_point(edit @in_flight, edit @ledger)
   if not @in_flight.is_empty() { return }

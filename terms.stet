@@ -70,6 +70,16 @@ spec fn past_silent<Kind: Owned>(entries: [Entry<Kind>]) -> [Entry<Kind>] {
 // Every entry, oldest first.
 spec fn Pipeline.line(self) -> [Entry<Kind>] { @in_flight.items() + @waiting.items() }
 
+// Whether no command that's still in line has been given its outcome since an earlier time.
+spec fn Pipeline.spares_line(self, earlier: Pipeline<Command, Kind, Reply>) -> Bool {
+  every entry in @in_flight { @is_open(entry.ticket) == earlier.is_open(entry.ticket) }
+    and every entry in @waiting { @is_open(entry.ticket) == earlier.is_open(entry.ticket) }
+}
+
+spec fn ends_with<Kind: Owned>(entries: [Entry<Kind>], end: [Entry<Kind>]) -> Bool {
+  end.size <= entries.size and identical(end, entries[entries.size - end.size..])
+}
+
 spec fn has_ticket<Kind: Owned>(entries: [Entry<Kind>], ticket: Ticket) -> Bool {
   any entry in entries { entry.ticket == ticket }
 }
