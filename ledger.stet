@@ -29,7 +29,7 @@ internal type Ledger<Command: Owned, Reply: Owned> {
       == (if 0 <= Int(ticket) < @issued { 1 } else { 0 })
   }
 
-  claim every ticket in @sent { Int(ticket) < @issued }
+  claim every ticket in @sent { 0 <= Int(ticket) < @issued }
   claim every ticket, entry in @open { entry.is_sent == @sent.has(ticket) }
   claim every event in @events {
     if event is :finished(finished) { finished.outcome.is_true_to(@sent.has(finished.ticket)) }

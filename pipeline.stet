@@ -119,6 +119,15 @@ pub type Pipeline<Command: Owned, Kind: Owned, Reply: Owned> {
 
   claim every pub method except [next_to_send, next_event] { @mode_change == old @mode_change }
 
+  // A mode change only holds the line while its outcome is still to come.
+  claim if @mode_change is some(ticket) { @sent().has(ticket) and not @reported().has(ticket) }
+
+  // The user is never left waiting for a reply to a command that gets none. Helpers break this
+  // partway through a call, so it's claimed of `new` and of the public methods.
+  claim every pub method {
+    if (old self).is_settled() { @is_settled() }
+  }
+
   // While a failed batch is still being submitted, all that was in line has been skipped.
   claim if @is_skipping { @line().is_empty() and not @is_stopped }
 
@@ -140,7 +149,7 @@ pub type Pipeline<Command: Owned, Kind: Owned, Reply: Owned> {
 // `unsolicited` lists the kinds of reply that the server may send at any time.
 pub fn Pipeline.new(take unsolicited: List<Kind> = []) -> Pipeline<Command, Kind, Reply> {
   claim identical(result.unsolicited, old unsolicited)
-  claim result.is_fresh() and result.mode_change is none
+  claim result.is_fresh() and result.is_settled() and result.mode_change is none
   claim result.ledger.issued == 0 and result.ledger.events.is_empty()
 
   Pipeline { unsolicited, ledger: Ledger.new() }
@@ -236,6 +245,13 @@ pub fn Pipeline.next_to_send<Command: Owned + Copy, Kind: Owned, Reply: Owned>(
   }
 
   claim if result is some(outgoing) { @is_ticket_of(outgoing.ticket, outgoing.command) }
+
+  // With nothing to send, no event to take and no answer due, every outcome has been taken.
+  claim if result is none and @events().is_empty() and @in_flight.is_empty() {
+    every ticket: Ticket {
+      if 0 <= Int(ticket) < @ledger.issued { @reported().has(ticket) }
+    }
+  }
 
   // Sending ends no command but a silent one.
   claim @ledger.only_adds(old @ledger, event => event.is_unconfirmed())
@@ -516,7 +532,7 @@ fn Pipeline.finish_head(edit self, take outcome: Outcome<Reply>) {
 // A command that expects no reply is done as soon as it's the first in flight.
 fn Pipeline.pass_silent_commands(edit self) {
   claim identical(@in_flight.items(), past_silent(old @in_flight.items()))
-  claim ends_with(old @in_flight.items(), @in_flight.items())
+  claim ends_with(old @in_flight.items(), @in_flight.items()) and @is_settled()
   claim every ticket: Ticket {
     if @is_open(ticket) { (old self).is_open(ticket) }
   }

@@ -32,6 +32,11 @@ spec fn Pipeline.is_fresh(self) -> Bool {
   @line().is_empty() and @ledger.open.is_empty() and not @is_skipping and not @is_stopped
 }
 
+// Whether the first command in flight, if there is one, expects a reply.
+pub spec fn Pipeline.is_settled(self) -> Bool {
+  not (@in_flight.first() is some(head) and head.shape.is_silent())
+}
+
 spec fn Pipeline.next_in_line(self) -> Entry<Kind>? {
   @waiting.items().first_where(entry => @is_open(entry.ticket))
 }
