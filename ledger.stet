@@ -89,6 +89,7 @@ internal fn Ledger.finish(edit self, ticket: Ticket, take outcome: Outcome<Reply
 
 // Gives every open command an outcome that says whether it was sent, oldest first.
 internal fn Ledger.cut_off_all(edit self) {
+  claim never panics
   claim @cuts_off(old self)
   claim @issued == old @issued and @sent == old @sent and @reported == old @reported
   claim identical(@added, old @added)
@@ -99,6 +100,8 @@ internal fn Ledger.cut_off_all(edit self) {
     invariant every other: Ticket {
       if @open.has(other) { tickets[at..].has(other) }
     }
+
+    invariant every later in at..tickets.size { @open.has(tickets[later]) }
 
     is_sent = @open.get(ticket)?.is_sent else panic("each ticket is listed once")
     @finish(ticket, if is_sent { :may_have_run } else { :unsent })

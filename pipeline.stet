@@ -43,6 +43,7 @@ type Entry<Kind: Owned> {
   is_sync_point: Bool,
   progress: Progress = Progress {},
 }
+  claim @shape.is_silent() or @shape.has_stage(@progress)
 
 // Tracks one connection. `Command` and `Reply` are whatever the user writes and reads, and are only
 // passed along. `Kind` is how the user classifies replies.
@@ -371,7 +372,9 @@ pub fn Pipeline.receive<Command: Owned, Kind: Owned + Equal, Reply: Owned>(
         old @ledger,
         event => event.recipient() == first?.ticket and event.skipped() is none,
       )
+      spec failed = @ledger
       @skip_batch()
+      prove @ledger.only_adds(failed, event => event.recipient() is none)
     }
     :misfit => return @receive_unclaimed(kind, reply)
   }
@@ -522,7 +525,8 @@ fn Pipeline.drop_withdrawn(edit self) {
 }
 
 fn Pipeline.finish_head(edit self, take outcome: Outcome<Reply>) {
-  proved require outcome.is_true_to(was_sent: true)
+  proved require outcome.is_true_to(was_sent: true) and not @in_flight.is_empty()
+  claim never panics
   claim @spares_line(old self)
 
   head = @in_flight.pop_front() else panic("the caller has just looked at the first command")

@@ -154,6 +154,9 @@ internal fn Shape.fit<Kind: Owned + Equal>(
   }
 }
 
+// Whether an answer that has come this far is waiting for another reply.
+internal spec fn Shape.has_stage(self, progress: Progress) -> Bool { progress.stage < @stages.size }
+
 // Whether a reply of this kind can come next.
 internal spec fn Shape.expects<Kind: Owned + Equal>(self, progress: Progress, kind: Kind) -> Bool {
   @stages.get(progress.stage) is some(stage)

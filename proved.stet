@@ -1,0 +1,45 @@
+// Claims about a pipeline's whole life. Nothing imports this file.
+
+import ./ledger { Ledger }
+import ./pipeline { Pipeline, Shape, Ticket, Travel }
+
+pub type Call =
+  | submit(Int, Shape<Int>, Travel, Bool)
+  | next_to_send
+  | receive(Int, Int)
+  | cancel(Ticket)
+  | next_event
+  | disconnect
+  | reconnect
+
+// Any calls, in any order and with any shapes and replies, return without a panic. Only
+// `Ledger.add` can run out of room, for tickets or for open commands.
+pub fn make_calls(unsolicited: [Int], calls: [Call]) {
+  claim never panics except [Ledger.add]
+  claim terminates
+
+  var line = Pipeline<Int, Int, Int>.new(copy unsolicited)
+  for call in calls {
+    invariant line.is_settled()
+
+    match call {
+      :submit(command, shape, travel, is_sync_point) =>
+        line.submit(command, shape, travel, is_sync_point)
+      :next_to_send => _ = line.next_to_send()
+      :receive(kind, reply) => receive(edit line, kind, reply)
+      :cancel(ticket) => _ = line.cancel(ticket)
+      :next_event => _ = line.next_event()
+      :disconnect => line.disconnect()
+      :reconnect => line.reconnect()
+    }
+  }
+}
+
+// This is the one call that relies on `is_settled`.
+fn receive(edit line: Pipeline<Int, Int, Int>, kind: Int, reply: Int) {
+  proved require line.is_settled()
+  claim never panics
+  claim line.is_settled()
+
+  line.receive(kind, reply)
+}
