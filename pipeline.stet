@@ -305,29 +305,16 @@ pub fn Pipeline.receive<Command: Owned, Kind: Owned + Equal, Reply: Owned>(
       and event.recipient() == head.ticket
   }
 
-  // The user gets that very reply, and is told truly whether it ends the command, and how.
-  claim if first is some(head)
-      and (old self).expects(kind)
-      and old @ledger.open.get(head.ticket) is some(was) {
-    identical(
-      @events().get((old self).events().size),
-      some(
-        delivery(
-          head.ticket,
-          was.command,
-          head.shape.fit(head.progress, kind, head.is_sync_point),
-          old reply,
-        )
-      ),
-    )
-  }
-
-  // It's delivered only once, and not at all if its command was canceled.
-  claim if first is some(head) and (old self).expects(kind) {
-    every at in (old self).events().size + (if (old self).is_open(head.ticket) { 1 } else { 0 })
-        ..@events().size {
-      @events()[at].is_unconfirmed() or @events()[at].skipped() is not none
-    }
+  // The user gets that very reply, and is told truly whether it ends the command, and how. It's
+  // delivered only once, and not at all if its command was canceled.
+  spec delivered = (old self).delivery(kind, old reply)
+  spec later = (old self).events().size + delivered.size
+  claim if (old self).expects(kind) {
+    later <= @events().size
+      and identical(@events()[..later], (old self).events() + delivered)
+      and every at in later..@events().size {
+        @events()[at].is_unconfirmed() or @events()[at].skipped() is not none
+      }
   }
 
   // Which command is first after that has nothing to do with which ones were canceled.
@@ -372,12 +359,14 @@ pub fn Pipeline.receive<Command: Owned, Kind: Owned + Equal, Reply: Owned>(
         old @ledger,
         event => event.recipient() == first?.ticket and event.skipped() is none,
       )
-      spec failed = @ledger
+      prove identical(@events(), (old self).events() + delivered)
       @skip_batch()
-      prove @ledger.only_adds(failed, event => event.recipient() is none)
     }
     :misfit => return @receive_unclaimed(kind, reply)
   }
+
+  prove later <= @events().size and identical(@events()[..later], (old self).events() + delivered)
+  prove every at in later..@events().size { @events()[at].skipped() is not none }
 
   prove @ledger.only_adds(
     old @ledger,

@@ -117,17 +117,19 @@ spec fn ending<Command: Owned, Reply: Owned>(
   :finished(Finished { ticket, command, outcome })
 }
 
-// The event that passes a reply on to its command.
-spec fn delivery<Command: Owned, Reply: Owned>(
-  ticket: Ticket,
-  command: Command,
-  fit: Fit,
+// The event, if there is one, that passes this reply on to the first command in flight.
+spec fn Pipeline.delivery<Command: Owned, Kind: Owned + Equal, Reply: Owned>(
+  self,
+  kind: Kind,
   reply: Reply,
-) -> Event<Command, Reply> {
-  match fit {
-    :continues(_) => :part(ticket, reply)
-    :completes => ending(ticket, command, :answered(reply))
-    :fails_command | :fails_batch => ending(ticket, command, :failed(reply))
-    :misfit => :unexpected(reply)
+) -> [Event<Command, Reply>] {
+  if not @expects(kind) { return [] }
+  head = @in_flight.items().first() else return []
+  open = @ledger.open.get(head.ticket) else return []
+  match head.shape.fit(head.progress, kind, head.is_sync_point) {
+    :continues(_) => [:part(head.ticket, reply)]
+    :completes => [ending(head.ticket, open.command, :answered(reply))]
+    :fails_command | :fails_batch => [ending(head.ticket, open.command, :failed(reply))]
+    :misfit => []
   }
 }
