@@ -255,7 +255,7 @@ pub fn Pipeline.next_to_send<Command: Owned + Copy, Kind: Owned, Reply: Owned>(
   }
 
   // Sending ends no command but a silent one.
-  claim @ledger.only_adds(old @ledger, event => event.is_unconfirmed())
+  claim @ledger.only_adds(old @ledger, event => ends_silent(event, (old self).line()))
 
   @drop_withdrawn()
   if not @may_send((try @waiting.first()).travel) { return none }
@@ -325,7 +325,7 @@ pub fn Pipeline.receive<Command: Owned, Kind: Owned + Equal, Reply: Owned>(
     )
   }
 
-  // An error that fails a batch ends the rest of it, and no reply skips anything else.
+  // An error that fails a batch skips the rest of it, and no reply skips anything else.
   spec rest = (old self).line()[min(1, old @in_flight.size)..]
   spec batch = rest[..batch_size(rest)]
   spec fails_batch =
@@ -334,11 +334,23 @@ pub fn Pipeline.receive<Command: Owned, Kind: Owned + Equal, Reply: Owned>(
     every entry in batch { not @is_open(entry.ticket) }
   }
 
+  claim if fails_batch {
+    @ledger.only_adds(
+      old @ledger,
+      event => not batch.any(entry => event.is_unconfirmed() and event.is_outcome_of(entry.ticket)),
+    )
+  }
+
   claim @ledger.only_adds(old @ledger, event => if event.skipped() is some(ticket) {
     fails_batch and has_ticket(batch, ticket)
   } else {
     true
   })
+
+  claim @ledger.only_adds(
+    old @ledger,
+    event => not event.is_unconfirmed() or ends_silent(event, old @in_flight.items()),
+  )
 
   claim @is_skipping
     == if fails_batch { batch.size == rest.size } else { old @is_skipping and not @is_stopped }
@@ -355,6 +367,7 @@ pub fn Pipeline.receive<Command: Owned, Kind: Owned + Equal, Reply: Owned>(
     :fails_batch => {
       @finish_head(:failed(reply))
       prove @line() == rest
+      prove identical(@in_flight.items(), (old @in_flight).items()[1..])
       prove @ledger.only_adds(
         old @ledger,
         event => event.recipient() == first?.ticket and event.skipped() is none,
@@ -533,7 +546,7 @@ fn Pipeline.pass_silent_commands(edit self) {
   claim @spares_line(old self)
 
   claim identical(self, Pipeline { ..old self, in_flight: @in_flight, ledger: @ledger })
-  claim @ledger.only_adds(old @ledger, event => event.is_unconfirmed())
+  claim @ledger.only_adds(old @ledger, event => ends_silent(event, old @in_flight.items()))
 
   while @in_flight.first() is some(head) and head.shape.is_silent() {
     decreases @in_flight.size

@@ -133,3 +133,13 @@ spec fn Pipeline.delivery<Command: Owned, Kind: Owned + Equal, Reply: Owned>(
     :misfit => []
   }
 }
+
+// Whether an event reports one of these entries, which expects no reply, as `unconfirmed`.
+spec fn ends_silent<Command: Owned, Kind: Owned, Reply: Owned>(
+  event: Event<Command, Reply>,
+  entries: [Entry<Kind>],
+) -> Bool {
+  event.is_unconfirmed() and any entry in entries {
+    event.is_outcome_of(entry.ticket) and entry.shape.is_silent()
+  }
+}
