@@ -549,6 +549,8 @@ fn Pipeline.pass_silent_commands(edit self) {
   claim @ledger.only_adds(old @ledger, event => ends_silent(event, old @in_flight.items()))
 
   while @in_flight.first() is some(head) and head.shape.is_silent() {
+    // The commands that have gone so far make no difference to where this stops.
+    invariant identical(past_silent(@in_flight.items()), past_silent(old @in_flight.items()))
     decreases @in_flight.size
 
     @finish_head(:unconfirmed)

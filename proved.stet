@@ -20,6 +20,7 @@ pub fn make_calls(unsolicited: [Int], calls: [Call]) {
 
   var line = Pipeline<Int, Int, Int>.new(copy unsolicited)
   for call in calls {
+    // `new` starts out this way, and every public method keeps it so.
     invariant line.is_settled()
 
     match call {
