@@ -172,11 +172,14 @@ pub fn Pipeline.submit(
   claim identical(@ledger.added[..Int(result)], old @ledger.added)
   claim @is_open(result) == not (@is_stopped or is_skipped)
   claim @is_skipping == is_skipped
+
+  // Its answer starts at the first stage, with no error.
+  spec progress = Progress { stage: 0, has_failed: false }
   claim identical(
     @line(),
     (old self).line()
       + if @is_open(result) {
-        [Entry { ticket: result, shape: old shape, travel, is_sync_point }]
+        [Entry { ticket: result, shape: old shape, travel, is_sync_point, progress }]
       } else {
         []
       },
