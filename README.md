@@ -111,28 +111,49 @@ straight to the last stage of its shape, as after a `:finishes_answer` error. It
 it's sent, and canceling any other command leaves the rest of its batch to run.
 
 ## What's proved
-These hold for any calls in any order. The code is generic, and the proofs are checked with Int commands
-and replies.
-- No command gets two outcomes. One that has none yet is still in line, and once the pipeline stops,
-  every command has one.
-- A reply that fits goes to the oldest command in flight, unless that was canceled, and never to another.
-  Canceling moves nothing in line, and what's in flight after a reply doesn't depend on what was canceled.
-- Nothing is sent behind a mode change until its outcome is taken, nothing is in flight ahead of a
-  command that travels alone, and nothing else holds a command back.
-- A reply stops the pipeline exactly when it neither fits nor is unsolicited. A stopped pipeline sends
-  nothing, and ignores replies.
-- A command that's `unsent` or `withdrawn` is never sent, and one that's `may_have_run` or `abandoned` was.
-- A batch's error ends every command in line before the next synchronization point, and no reply skips
-  any other.
-- Commands are sent in order, and none twice.
+These hold for any calls in any order.
+- **Outcomes.** No command gets two. One that has none yet is still in line, and once the pipeline
+  stops, every command has one. What's sent or given back with a ticket is the command that was
+  submitted with it.
+- **Replies.** One that fits goes to the oldest command in flight, once and unchanged, and never to
+  another. If that command was canceled, it's swallowed.
+- **Shapes.** The functions that build them, and each kind of error, do what the table says. A command
+  is `answered` only if its answer reached its end with no error, and `failed` only if it had one.
+- **Canceling** moves nothing in line, and what's in flight after a reply doesn't depend on what was
+  canceled. The outcome is `abandoned` if the command was sent, and `withdrawn` if it wasn't.
+- **Modes.** Nothing is sent behind a mode change until its outcome is taken, nothing is in flight
+  ahead of a command that travels alone, and nothing else holds a command back.
+- **Other replies.** One that doesn't fit is passed on as `unsolicited` if its kind was given to `new`.
+  Any other stops the pipeline, and is reported after the outcomes as `unexpected`. No other reply stops
+  it. A stopped pipeline sends nothing, and ignores replies.
+- **Stopping** ends each command that had no outcome as `may_have_run` if it was sent, and as `unsent`
+  if it wasn't. So does `reconnect`, which leaves nothing in line to take the new connection's replies.
+  A command that's `unsent` or `withdrawn` is never sent.
+- **Batches.** A batch's error skips every command before the next synchronization point, including
+  those submitted later, and no other command is ever `skipped`. A synchronization point keeps its turn
+  to be sent unless the pipeline stops.
+- **Sending.** Commands are sent in order, and none twice. Only a silent one is `unconfirmed`.
+- **No stalls.** When there's nothing to send, no event to take and nothing in flight, every outcome
+  has been taken. The oldest command in flight is never a silent one.
+- **No panics.** A pipeline's calls all return, and none fails an internal check. This leaves out
+  running out of memory, of tickets (2^56), or of room for commands with no outcome (2^32 - 1).
+
+Where the proofs stop:
+- The code is generic, and they're checked for Int commands, kinds and replies, and for the types of
+  the demo and test/deep.stet in the calls that those make. The last one above is for Int alone.
+- They're about the package, and not your server. `skipped` means that a command didn't run only if
+  the server really does skip a batch after that error.
+- Nothing can check that your shapes are true to your server: if it leaves out an answer and the next
+  one has the same shape, they can't be told apart.
 
 ## What's only tested
-The tests compare the package with a plain model, and run it against a simulated server that marks each
-reply with its cause. Only they show that:
-- the functions that build shapes mean what the table says, and each kind of error has the effect listed
-- events carry the very commands and replies that were passed in, and unsolicited ones are passed on
-- no command is left waiting while the server keeps answering
-- the package's four internal checks never panic
+The tests compare the package with a plain model, play answers to generated shapes, and run it against a
+simulated server that marks each reply with its cause. Only they show that:
+- the outcomes match what such a server really ran, and no command is left waiting while it keeps
+  answering
+- outcomes that come together, as at a disconnection, come oldest first
+- `in_flight_count`, the defaults of optional arguments and the way that an outcome prints are right
+- the demo works, and the example above prints what it shows from a project that imports the package
+- a million commands can be in flight at once
 
-`or_error` checks at run time that its shape isn't silent. Nothing can check that your shapes are true
-to your server: if it leaves out an answer and the next one has the same shape, they can't be told apart.
+`or_error` checks at run time that its shape isn't silent, and `exactly` that its count is at least 1.
