@@ -1,5 +1,5 @@
 import pipeline { Shape }
-import ./helpers { Kind, events, new_line, rows, sent, simple }
+import ./helpers { Kind, batched, events, new_line, rows, sent, simple, sync }
 
 test "a command that travels alone has nothing ahead of it or behind it" {
   var line = new_line()
@@ -83,4 +83,39 @@ test "a mode change that was cut off doesn't hold up the next connection" {
   line.reconnect()
   line.submit("a", simple)
   expect events(edit line) == ["mode may_have_run"] and sent(edit line) == ["a"]
+}
+
+test "a mode change that's skipped before it's sent still holds back what's behind it" {
+  var line = new_line()
+  line.submit("a", batched)
+  expect sent(edit line) == ["a"]
+  fails_first = each(false, true)
+  if fails_first { line.receive(:error, "1") }
+  line.submit("STARTTLS", simple, each(:last, :alone))
+  line.submit("sync", sync, is_sync_point: true)
+  line.submit("password", simple)
+  if not fails_first { line.receive(:error, "1") }
+  expect sent(edit line) == []
+  expect events(edit line) == ["a failed 1", "STARTTLS skipped"]
+  expect sent(edit line) == ["sync", "password"]
+}
+
+test "a withdrawn mode change holds back what's behind it, and not what's ahead" {
+  var line = new_line()
+  line.submit("a", simple)
+  mode = line.submit("STARTTLS", simple, each(:last, :alone))
+  line.submit("password", simple)
+  expect line.cancel(mode) == :canceled
+  expect sent(edit line) == ["a"]
+  expect events(edit line) == ["STARTTLS withdrawn"] and sent(edit line) == ["password"]
+}
+
+test "an unsent mode change holds the next connection until its outcome is taken" {
+  var line = new_line()
+  if each(false, true) { line.disconnect() }
+  line.submit("STARTTLS", simple, each(:last, :alone))
+  line.reconnect()
+  line.submit("password", simple)
+  expect sent(edit line) == []
+  expect events(edit line) == ["STARTTLS unsent"] and sent(edit line) == ["password"]
 }
