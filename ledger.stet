@@ -7,7 +7,12 @@ must only panic explicitly
 
 import ./events { Event, Finished, Outcome, Ticket }
 
-internal data OpenCommand<Command: Owned> { command: Command, is_sync_point: Bool, is_sent: Bool }
+internal data OpenCommand<Command: Owned> {
+  command: Command,
+  is_sync_point: Bool,
+  changes_mode: Bool,
+  is_sent: Bool = false,
+}
 
 internal type Ledger<Command: Owned, Reply: Owned> {
   pub readonly issued: Size = 0,
@@ -47,11 +52,16 @@ internal type Ledger<Command: Owned, Reply: Owned> {
 
 internal fn Ledger.new() -> Ledger<Command, Reply> { Ledger {} }
 
-internal fn Ledger.add(edit self, take command: Command, is_sync_point: Bool = false) -> Ticket {
+internal fn Ledger.add(
+  edit self,
+  take command: Command,
+  is_sync_point: Bool = false,
+  changes_mode: Bool = false,
+) -> Ticket {
   ticket = Ticket(@issued)
   @issued += 1
-  @added = proof_only(@added + [OpenCommand { command, is_sync_point, is_sent: false }])
-  @open[ticket] = OpenCommand { command, is_sync_point, is_sent: false }
+  @added = proof_only(@added + [OpenCommand { command, is_sync_point, changes_mode }])
+  @open[ticket] = OpenCommand { command, is_sync_point, changes_mode }
   ticket
 }
 
@@ -139,4 +149,9 @@ internal spec fn Ledger.is_ticket_of(self, ticket: Ticket, command: Command) -> 
 // Whether this ticket's command was added as a synchronization point.
 internal spec fn Ledger.is_sync_point(self, ticket: Ticket) -> Bool {
   @added.get(Int(ticket)) is some(entry) and entry.is_sync_point
+}
+
+// Whether this ticket's command was added as one that changes the mode.
+internal spec fn Ledger.changes_mode(self, ticket: Ticket) -> Bool {
+  @added.get(Int(ticket)) is some(entry) and entry.changes_mode
 }

@@ -169,6 +169,7 @@ pub fn Pipeline.submit(
   spec is_skipped = old @is_skipping and not is_sync_point
   claim Int(result) == old @ledger.issued and @ledger.issued == old @ledger.issued + 1
   claim @is_ticket_of(result, old command)
+  claim @ledger.changes_mode(result) == (travel != :pipelined)
   claim identical(@ledger.added[..Int(result)], old @ledger.added)
   claim @is_open(result) == not (@is_stopped or is_skipped)
   claim @is_skipping == is_skipped
@@ -196,7 +197,7 @@ pub fn Pipeline.submit(
       },
   )
 
-  ticket = @ledger.add(command, is_sync_point)
+  ticket = @ledger.add(command, is_sync_point, changes_mode: travel != :pipelined)
   if @is_stopped {
     @ledger.finish(ticket, :unsent)
   } else if @is_skipping and not is_sync_point {
@@ -230,6 +231,14 @@ pub fn Pipeline.next_to_send<Command: Owned + Copy, Kind: Owned, Reply: Owned>(
       and @mode_change == if entry.travel == :pipelined { none } else { some(entry.ticket) }
   } else {
     result is none and @mode_change == old @mode_change
+  }
+
+  // No command goes out in a mode that the user hasn't heard about, whatever became of the commands
+  // that were to change it.
+  claim if result is some(outgoing) {
+    every ticket: Ticket {
+      if ticket < outgoing.ticket and @ledger.changes_mode(ticket) { @reported().has(ticket) }
+    }
   }
 
   // It takes its place behind those in flight, with the shape that it was submitted with.

@@ -41,6 +41,7 @@ data World {
   line: Pipeline<Command, Kind, Reply> = Pipeline.new([:notice]),
   server: Server = Server {},
   tickets: List<Ticket> = [],
+  mode_changes: List<Int> = [],
   written: List<Command> = [],
   outcomes: Map<Int, Outcome<Reply>> = Map(),
 }
@@ -54,11 +55,13 @@ fn World.submit(edit self, verb: Verb, travel: Travel) {
   }
 
   command = Command { number: @tickets.size, verb, travel }
+  if travel != :pipelined { @mode_changes.push(command.number) }
   @tickets.push(@line.submit(command, shape, travel, is_sync_point: verb == :sync))
 }
 
 fn World.send(edit self) {
   command = @line.next_to_send()?.command else return
+  expect @mode_changes.all(number => number >= command.number or @outcomes.has(number))
   if @written.last() is some(previous) {
     expect previous.number < command.number
     if previous.travel != :pipelined {
