@@ -7,15 +7,16 @@
 - **What does canceling an unsent synchronization point do?** Dropping it would join two batches, so
   that an error in one skips the other. So that cancel is refused too.
 - **When is a mode-changing command "answered"?** When the user has taken its outcome, and not when its
-  last reply comes in, so that they can switch modes first. Being skipped counts too, since no answer
-  will come, and the synchronization point behind it has to get out.
+  last reply comes in, so that they can switch modes first. Being skipped, withdrawn or unsent counts
+  too, since no answer will come. What's behind it then goes out in the old mode, unless the user
+  disconnects. The alternative is to stop the pipeline whenever a mode change doesn't succeed.
 
 ## Rules that must always hold
 1. Every command gets exactly one outcome, even if the pipeline stops.
 2. A reply only ever goes to the command that caused it. Canceling a command never shifts a reply onto
    another one.
-3. Nothing is sent behind a mode-changing command until it's answered, and one that travels alone isn't
-   sent until everything ahead of it is.
+3. Nothing is sent behind a mode-changing command until the user has taken its outcome, even if it was
+   never sent. One that travels alone isn't sent until everything ahead of it is answered.
 4. A reply that fits no expected shape stops the pipeline. Nothing more is sent or delivered on that
    connection.
 5. A command that's reported as unsent was never sent, so it's safe to send it elsewhere.
@@ -24,6 +25,7 @@
 
 ## Other rules
 - Replies that come after the pipeline has stopped are dropped, even unsolicited ones.
-- `reconnect` resubmits nothing, and keeps the events that haven't been taken.
+- `reconnect` resubmits nothing, and keeps the events that haven't been taken. If one is a mode
+  change's outcome, nothing is sent on the new connection until it's taken.
 - Parts that came before a cancel are still delivered, ahead of the outcome.
 - An abandoned command's answer still has to fit its shape, and its error still skips its batch.

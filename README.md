@@ -99,9 +99,12 @@ name alone.
 ## Changing the mode
 Submit such a command with `:alone` (STARTTLS), or with `:last` if it may follow others (SMTP DATA).
 Nothing is sent behind it until you've taken its outcome, so that's the time to switch modes, or to
-disconnect if it failed. If the server asks for more partway through, as DATA and AUTH do, put that
-prompt in the shape, and write your response yourself when it comes as a part. Once such a command is
-sent, `cancel` refuses it, and the way to give up is `disconnect`.
+disconnect if it failed. The same goes for one that's skipped, withdrawn or unsent: once you've taken
+that outcome, the commands behind it go out in the old mode, unless you cancel them or disconnect.
+
+If the server asks for more partway through, as DATA and AUTH do, put that prompt in the shape, and
+write your response yourself when it comes as a part. Once a mode change is sent, `cancel` refuses it,
+and the way to give up is `disconnect`.
 
 ## Batches
 A batch ends at a command that's submitted with `is_sync_point: true`. A `:skips_batch` error skips
@@ -121,8 +124,9 @@ These hold for any calls in any order.
   is `answered` only if its answer reached its end with no error, and `failed` only if it had one.
 - **Canceling** moves nothing in line, and what's in flight after a reply doesn't depend on what was
   canceled. The outcome is `abandoned` if the command was sent, and `withdrawn` if it wasn't.
-- **Modes.** Nothing is sent behind a mode change until its outcome is taken, nothing is in flight
-  ahead of a command that travels alone, and nothing else holds a command back.
+- **Modes.** Nothing that was submitted after a mode change is sent until its outcome is taken, even if
+  the mode change was never sent. Nothing is in flight ahead of a command that travels alone, and
+  nothing else holds a command back.
 - **Other replies.** One that doesn't fit is passed on as `unsolicited` if its kind was given to `new`.
   Any other stops the pipeline, and is reported after the outcomes as `unexpected`. No other reply stops
   it. A stopped pipeline sends nothing, and ignores replies.
@@ -136,7 +140,8 @@ These hold for any calls in any order.
 - **No stalls.** When there's nothing to send, no event to take and nothing in flight, every outcome
   has been taken. The oldest command in flight is never a silent one.
 - **No panics.** A pipeline's calls all return, and none fails an internal check. This leaves out
-  running out of memory, of tickets (2^56), or of room for commands with no outcome (2^32 - 1).
+  running out of memory, of tickets (2^56), or of room for commands whose outcomes haven't been taken
+  (2^32 - 1).
 
 Where the proofs stop:
 - The code is generic, and they're checked for Int commands, kinds and replies, and for the types of

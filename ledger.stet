@@ -6,6 +6,7 @@
 must only panic explicitly
 
 import ./events { Event, Finished, Outcome, Ticket }
+import ./ticket_set { TicketSet }
 
 internal data OpenCommand<Command: Owned> {
   command: Command,
@@ -19,6 +20,9 @@ internal type Ledger<Command: Owned, Reply: Owned> {
   // The commands that have no outcome yet.
   pub readonly open: Map<Ticket, OpenCommand<Command>> = Map(),
   pub readonly events: Deque<Event<Command, Reply>> = Deque(),
+  // The mode changes whose outcomes the user hasn't taken, whether or not they were sent. Their
+  // last replies would be too early to let go, since the user hasn't switched modes by then.
+  mode_changes: TicketSet = TicketSet.new(),
   // Every command as it was when it was added, in the order of their tickets.
   pub readonly added: ProofOnly<List<OpenCommand<Command>>> = proof_only([]),
   // The ticket of each command that has been handed out for sending.
@@ -43,11 +47,18 @@ internal type Ledger<Command: Owned, Reply: Owned> {
   // A ticket always stays with its own command.
   claim @added.size == @issued
   claim every ticket, entry in @open {
-    @is_ticket_of(ticket, entry.command) and entry.is_sync_point == @is_sync_point(ticket)
+    @is_ticket_of(ticket, entry.command)
+      and entry.is_sync_point == @is_sync_point(ticket)
+      and entry.changes_mode == @changes_mode(ticket)
   }
 
   claim every event in @events {
     if event is :finished(finished) { @is_ticket_of(finished.ticket, finished.command) }
+  }
+
+  claim @mode_changes.is_all_before(Ticket(@issued))
+  claim every ticket: Ticket {
+    @mode_changes.members.has(ticket) == (@changes_mode(ticket) and not @reported.has(ticket))
   }
 
 internal fn Ledger.new() -> Ledger<Command, Reply> { Ledger {} }
@@ -62,7 +73,17 @@ internal fn Ledger.add(
   @issued += 1
   @added = proof_only(@added + [OpenCommand { command, is_sync_point, changes_mode }])
   @open[ticket] = OpenCommand { command, is_sync_point, changes_mode }
+  if changes_mode { @mode_changes.add(ticket) }
   ticket
+}
+
+// Whether a command is behind a mode change whose outcome hasn't been taken.
+internal fn Ledger.is_held(self, ticket: Ticket) -> Bool {
+  claim result == any earlier: Ticket {
+    earlier < ticket and @changes_mode(earlier) and not @reported.has(earlier)
+  }
+
+  @mode_changes.has_older_than(ticket)
 }
 
 // Marks a command as sent and returns it, unless it already has its outcome.
@@ -70,6 +91,8 @@ internal fn Ledger.hand_out<Command: Owned + Copy, Reply: Owned>(
   edit self,
   ticket: Ticket,
 ) -> Command? {
+  claim if result is some(command) { @is_ticket_of(ticket, command) }
+
   edit entry = try @open.get(ticket)
   entry.is_sent = true
   @sent = proof_only(@sent + [ticket])
@@ -120,7 +143,11 @@ internal fn Ledger.cut_off_all(edit self) {
 
 internal fn Ledger.next_event(edit self) -> Event<Command, Reply>? {
   event = try @events.pop_front()
-  if event is :finished(finished) { @reported = proof_only(@reported + [finished.ticket]) }
+  if event is :finished(finished) {
+    @mode_changes.remove(finished.ticket)
+    @reported = proof_only(@reported + [finished.ticket])
+  }
+
   event
 }
 

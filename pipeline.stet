@@ -54,9 +54,6 @@ pub type Pipeline<Command: Owned, Kind: Owned, Reply: Owned> {
   waiting: Deque<Entry<Kind>> = Deque(),
   // Sent, oldest first. The next reply belongs to the first of them.
   in_flight: Deque<Entry<Kind>> = Deque(),
-  // The mode-changing command that was sent last, until the user takes its outcome. Its last reply
-  // would be too early to let go, since the user hasn't switched modes by then.
-  mode_change: Ticket? = none,
   // A batch has failed, and the synchronization point that ends it hasn't been submitted yet.
   is_skipping: Bool = false,
   pub readonly is_stopped: Bool = false,
@@ -113,15 +110,14 @@ pub type Pipeline<Command: Owned, Kind: Owned, Reply: Owned> {
     if entry.travel != :pipelined {
       at == @in_flight.size - 1
         and (entry.travel == :last or at == 0)
-        and @mode_change == entry.ticket
+        and @ledger.changes_mode(entry.ticket)
         and @is_open(entry.ticket)
     }
   }
 
-  claim every pub method except [next_to_send, next_event] { @mode_change == old @mode_change }
-
-  // A mode change only holds the line while its outcome is still to come.
-  claim if @mode_change is some(ticket) { @sent().has(ticket) and not @reported().has(ticket) }
+  claim every entry in @waiting {
+    @ledger.changes_mode(entry.ticket) == (entry.travel != :pipelined)
+  }
 
   // The user is never left waiting for a reply to a command that gets none. Helpers break this
   // partway through a call, so it's claimed of `new` and of the public methods.
@@ -150,7 +146,7 @@ pub type Pipeline<Command: Owned, Kind: Owned, Reply: Owned> {
 // `unsolicited` lists the kinds of reply that the server may send at any time.
 pub fn Pipeline.new(take unsolicited: List<Kind> = []) -> Pipeline<Command, Kind, Reply> {
   claim identical(result.unsolicited, old unsolicited)
-  claim result.is_fresh() and result.is_settled() and result.mode_change is none
+  claim result.is_fresh() and result.is_settled()
   claim result.ledger.issued == 0 and result.ledger.events.is_empty()
 
   Pipeline { unsolicited, ledger: Ledger.new() }
@@ -224,13 +220,11 @@ pub fn Pipeline.next_to_send<Command: Owned + Copy, Kind: Owned, Reply: Owned>(
 
   // The oldest command that wasn't withdrawn goes out, unless a mode change is in the way.
   claim if (old self).next_in_line() is some(entry)
-      and old @mode_change is none
+      and not old @ledger.is_held(entry.ticket)
       and (entry.travel != :alone or old @in_flight.is_empty()) {
-    result is some(outgoing)
-      and outgoing.ticket == entry.ticket
-      and @mode_change == if entry.travel == :pipelined { none } else { some(entry.ticket) }
+    result is some(outgoing) and outgoing.ticket == entry.ticket
   } else {
-    result is none and @mode_change == old @mode_change
+    result is none
   }
 
   // No command goes out in a mode that the user hasn't heard about, whatever became of the commands
@@ -270,11 +264,14 @@ pub fn Pipeline.next_to_send<Command: Owned + Copy, Kind: Owned, Reply: Owned>(
   claim @ledger.only_adds(old @ledger, event => ends_silent(event, (old self).line()))
 
   @drop_withdrawn()
-  if not @may_send((try @waiting.first()).travel) { return none }
+  if not @may_send(try @waiting.first()) { return none }
+
+  // A mode change that was still in flight would have had no outcome taken, and so held this back.
+  prove every ahead in @in_flight { ahead.travel == :pipelined }
+
   entry = try @waiting.pop_front()
   ticket = entry.ticket
   command = @ledger.hand_out(ticket) else panic("withdrawn commands have just been dropped")
-  if entry.travel != :pipelined { @mode_change = ticket }
   @in_flight.push_back(entry)
   @pass_silent_commands()
   Outgoing { ticket, command }
@@ -428,7 +425,7 @@ pub fn Pipeline.cancel(edit self, ticket: Ticket) -> Cancellation {
   claim (result == :refused) == @is_open(ticket)
   claim (result == :refused)
     == (old @ledger.open.get(ticket) is some(was)
-      and (@mode_change == ticket or (was.is_sync_point and not @sent().has(ticket))))
+      and if @sent().has(ticket) { @ledger.changes_mode(ticket) } else { was.is_sync_point })
 
   // The outcome says whether the command was sent, and a cancel that doesn't work changes nothing.
   claim if result == :canceled {
@@ -445,7 +442,7 @@ pub fn Pipeline.cancel(edit self, ticket: Ticket) -> Cancellation {
 
   open = @ledger.open.get(ticket) else return :already_finished
   is_sent = open.is_sent
-  if @mode_change == ticket or (open.is_sync_point and not is_sent) { return :refused }
+  if (open.changes_mode and is_sent) or (open.is_sync_point and not is_sent) { return :refused }
   @ledger.finish(ticket, if is_sent { :abandoned } else { :withdrawn })
   :canceled
 }
@@ -478,19 +475,7 @@ pub fn Pipeline.next_event(edit self) -> Event<Command, Reply>? {
     }
   }
 
-  // Only a mode change's own outcome lets anything follow it.
-  claim @mode_change
-    == if old @mode_change is some(ticket)
-        and result is some(taken)
-        and taken.is_outcome_of(ticket) {
-          none
-        } else {
-          old @mode_change
-        }
-
-  event = try @ledger.next_event()
-  if event is :finished(finished) and @mode_change == finished.ticket { @mode_change = none }
-  event
+  @ledger.next_event()
 }
 
 // Stops the pipeline because its connection is gone. Each command that has no outcome yet ends as
@@ -519,8 +504,8 @@ pub fn Pipeline.reconnect(edit self) {
 // abandoned.
 pub fn Pipeline.in_flight_count(self) -> Size { @in_flight.size }
 
-fn Pipeline.may_send(self, travel: Travel) -> Bool {
-  @mode_change is none and (travel != :alone or @in_flight.is_empty())
+fn Pipeline.may_send(self, entry: Entry<Kind>) -> Bool {
+  not @ledger.is_held(entry.ticket) and (entry.travel != :alone or @in_flight.is_empty())
 }
 
 fn Pipeline.drop_withdrawn(edit self) {

@@ -1,5 +1,5 @@
 // Times a million commands in several patterns, and fails if an outcome goes missing.
-import pipeline { Pipeline, Shape, Ticket }
+import pipeline { Pipeline, Shape, Ticket, Travel }
 import random
 
 const depth = 1_000_000
@@ -9,8 +9,8 @@ type Line = Pipeline<Int, Kind, Int>
 
 const rows: Shape<Kind> = Shape<Kind>.many([:row], until: [:ok]).or_error([:error], :skips_batch)
 
-fn submit_all(edit line: Line, count: Size) -> List<Ticket> {
-  List.filled_by(count, number => line.submit(number, rows))
+fn submit_all(edit line: Line, count: Size, travel: Travel) -> List<Ticket> {
+  List.filled_by(count, number => line.submit(number, rows, travel))
 }
 
 fn send_all(edit line: Line) {
@@ -26,7 +26,7 @@ fn take_outcomes(edit line: Line) -> Int {
   count
 }
 
-type Job = one_at_a_time | all_ahead | cancel_at_random | skip_batch | disconnect
+type Job = one_at_a_time | all_ahead | cancel_at_random | cancel_modes | skip_batch | disconnect
 
 // Returns the number of outcomes.
 fn run(job: Job, count: Size) -> Int {
@@ -42,9 +42,9 @@ fn run(job: Job, count: Size) -> Int {
     return outcomes
   }
 
-  var tickets = submit_all(edit line, count)
+  var tickets = submit_all(edit line, count, if job == :cancel_modes { :alone } else { :pipelined })
   send_all(edit line)
-  if job == :cancel_at_random {
+  if job is :cancel_at_random | :cancel_modes {
     var rng = random.new(1)
     rng.shuffle(edit tickets)
     for ticket in tickets { _ = line.cancel(ticket) }

@@ -81,14 +81,14 @@ fn Model.tidy(edit self) {
 
 fn Model.send(edit self) -> Int? {
   at = try @records.find_where(record => not record.is_sent and not record.has_outcome)
-  is_held = @records.any(record => changes_mode(record) and not record.is_reported)
+  is_held = @records[..at].any(record => changes_mode(record) and not record.is_reported)
   if is_held or (@records[at].order.travel == :alone and @oldest_due() is not none) { return none }
   @records[at].is_sent = true
   @records[at].is_due = true
   at
 }
 
-fn changes_mode(record: Record) -> Bool { record.is_sent and record.order.travel != :pipelined }
+fn changes_mode(record: Record) -> Bool { record.order.travel != :pipelined }
 
 fn Model.effect_of(self, kind: Kind) -> Effect {
   record = @records[@oldest_due() else return :misfit]
@@ -117,7 +117,8 @@ fn Model.receive(edit self, kind: Kind, reply: Int) {
 fn Model.cancel(edit self, at: Int) -> Cancellation {
   record = @records.get(at) else return :already_finished
   if record.has_outcome { return :already_finished }
-  if changes_mode(record) or (record.order.is_sync_point and not record.is_sent) { return :refused }
+  is_refused = if record.is_sent { changes_mode(record) } else { record.order.is_sync_point }
+  if is_refused { return :refused }
   @finish(at, if record.is_sent { :abandoned } else { :withdrawn })
   :canceled
 }

@@ -68,8 +68,9 @@ test "a mode change can be withdrawn, but not abandoned" {
   second = line.submit("second", simple, :last)
   line.submit("b", simple)
   expect sent(edit line) == ["a"] and line.cancel(first) == :canceled
+  expect events(edit line) == ["first withdrawn"]
   expect sent(edit line) == ["second"] and line.cancel(second) == :refused
-  expect events(edit line) == ["first withdrawn"] and sent(edit line) == []
+  expect events(edit line) == [] and sent(edit line) == []
   line.receive(:ok, "1")
   line.receive(:ok, "2")
   expect line.cancel(second) == :already_finished
