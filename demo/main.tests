@@ -20,3 +20,71 @@ test "an outcome prints without its reply" {
 test "the commands that were cut off are told apart" {
   expect printed().ends_with("    DATA: may_have_run\n    QUIT: unsent\n")
 }
+
+data Mail { recipients: List<Text>, lines: List<Text> }
+
+// Follows RFC 5321, and keeps the mail that it accepts. It's too busy for the first few messages.
+data MailServer {
+  busy_for: Int = 0,
+  replies: Deque<Text> = Deque(),
+  envelope: Mail? = none,
+  is_reading_body: Bool = false,
+  delivered: List<Mail> = [],
+}
+
+MailServer is Connection {
+  // Like many real servers, it takes a lone CR or LF for the end of a line.
+  fn write_line(edit self, line: Str) {
+    for piece in line.replace("\r\n", "\n").split_in(ascii_set("\r\n")) {
+      if @is_reading_body { @read_body(piece) } else { @replies.push_back(@obey(piece)) }
+    }
+  }
+
+  fn read_line(edit self) -> Text? { @replies.pop_front() }
+}
+
+fn MailServer.obey(edit self, command: Str) -> Text {
+  if command == "RSET" {
+    @envelope = none
+  } else if command.starts_with("MAIL FROM:") {
+    if @envelope is not none { return "503 nested MAIL" }
+    @envelope = Mail { recipients: [], lines: [] }
+  } else if command.strip_prefix("RCPT TO:<") is some(address) {
+    edit mail = @envelope else return "503 need MAIL"
+    mail.recipients.push(address.trim_suffix(">"))
+  } else if command == "DATA" {
+    if @envelope is none { return "503 need MAIL" }
+    @busy_for -= 1
+    @is_reading_body = @busy_for < 0
+    return if @is_reading_body { "354 go ahead" } else { "451 try later" }
+  } else {
+    return "500 unknown command"
+  }
+
+  "250 ok"
+}
+
+fn MailServer.read_body(edit self, line: Str) {
+  var mail = @envelope.take() else panic("DATA needs an envelope")
+  if line == "." {
+    @delivered.push(mail)
+    @is_reading_body = false
+    @replies.push_back("250 queued")
+  } else {
+    mail.lines.push(line.trim_prefix("."))
+    @envelope = mail
+  }
+}
+
+// Sends each body to its recipient, and returns what the server accepted.
+fn deliver(messages: [(Text, Text)], busy_for: Int = 0) -> List<Mail> {
+  var client = Client { smtp: Pipeline.new() }, server = MailServer { busy_for }
+  for (recipient, body) in messages { client.submit_message([recipient], body) }
+  with Connection = edit server, Console = FakeStdout.new() { client.run() }
+  server.delivered
+}
+
+test "a refused message's recipients don't get the next message" {
+  expect deliver([("bo@example.com", "Lunch?"), ("cy@example.com", "Secret")], busy_for: 1)
+    == [Mail { recipients: ["cy@example.com"], lines: ["Secret"] }]
+}
