@@ -88,3 +88,14 @@ test "a refused message's recipients don't get the next message" {
   expect deliver([("bo@example.com", "Lunch?"), ("cy@example.com", "Secret")], busy_for: 1)
     == [Mail { recipients: ["cy@example.com"], lines: ["Secret"] }]
 }
+
+type Few = Int where 0 <= it <= 5
+
+test "each message that's accepted goes to its own recipient alone" (count: Few, busy_for: Few) {
+  messages = List.filled_by(count, number => ("{number}@example.com", "for {number}"))
+  expect deliver(messages, busy_for)
+    == messages[min(busy_for, count)..].map(((recipient, body)) => Mail {
+      recipients: [recipient],
+      lines: [body],
+    })
+}
