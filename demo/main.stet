@@ -31,6 +31,8 @@ type Client { smtp: Pipeline<Text, Kind, Text>, bodies: Map<Ticket, Text> = Map(
 
 // The body is written as it is, so any line of it that begins with a dot needs a second one.
 fn Client.submit_message(edit self, recipients: [Text], body: Str) {
+  // If the last message was refused, the server still has its recipients.
+  @smtp.submit("RSET", usual)
   @smtp.submit("MAIL FROM:<ann@example.org>", usual)
   for recipient in recipients { @smtp.submit("RCPT TO:<{recipient}>", usual) }
 
@@ -88,11 +90,13 @@ ScriptedServer is Connection {
 const script: List<Text> = [
   "250-mail.example.com",
   "250 PIPELINING",
+  "250 reset",
   "250 sender ok",
   "250 recipient ok",
   "550 no such user",
   "354 go ahead",
   "250 queued",
+  "250 reset",
   "250 sender ok",
   "421 shutting down",
 ]

@@ -7,7 +7,7 @@ fn printed() -> Text {
 }
 
 test "a message's envelope goes out at once, and its body only when it's asked for" {
-  expect printed().contains("C: RCPT TO:<nobody@example.com>\nC: DATA\nS: 250 sender ok\n")
+  expect printed().contains("C: RCPT TO:<nobody@example.com>\nC: DATA\nS: 250 reset\n")
   expect printed().contains("S: 354 go ahead\nC: Lunch at noon?\nC: .\nS: 250 queued\n")
   expect not printed().contains("Running late.")
 }
