@@ -1,4 +1,6 @@
+import sim
 import system { FakeStdout }
+import tasks
 
 fn printed() -> Text {
   var stdout = FakeStdout.new()
@@ -98,4 +100,16 @@ test "each message that's accepted goes to its own recipient alone" (count: Few,
       recipients: [recipient],
       lines: [body],
     })
+}
+
+test "a dot on a line of its own doesn't end the body" {
+  expect deliver([("bo@example.com", "one\r\n.\r\n..two")])
+    == [Mail { recipients: ["bo@example.com"], lines: ["one", ".", "..two"] }]
+}
+
+test "an address with a line break in it can't add a recipient" {
+  sim.allow_panics(1)
+  expect tasks.isolated(() => deliver([
+    ("bo@example.com>\r\nRCPT TO:<eve@example.net", "Hi"),
+  ])) fails tasks.StopReport { .. }
 }
