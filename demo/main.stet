@@ -2,8 +2,11 @@
 // through. To make a real client, provide `Connection` with a socket.
 import pipeline { Event, Pipeline, Shape, Ticket }
 
+// A line break inside a command would make it two, and the second one's reply would go to another.
+type Line = Text where not it.has('\r') and not it.has('\n')
+
 port Connection {
-  write_line(line: Str)
+  write_line(line: Line)
 
   // Returns none once the connection is closed.
   read_line() -> Text?
@@ -77,7 +80,7 @@ fn Client.run(edit self) {
 type ScriptedServer { replies: Deque<Text> }
 
 ScriptedServer is Connection {
-  fn write_line(self, line: Str) { Console.print("C: {line}") }
+  fn write_line(self, line: Line) { Console.print("C: {line}") }
 
   fn read_line(edit self) -> Text? {
     line = try @replies.pop_front()

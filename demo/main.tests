@@ -36,7 +36,7 @@ data MailServer {
 
 MailServer is Connection {
   // Like many real servers, it takes a lone CR or LF for the end of a line.
-  fn write_line(edit self, line: Str) {
+  fn write_line(edit self, line: Line) {
     for piece in line.replace("\r\n", "\n").split_in(ascii_set("\r\n")) {
       if @is_reading_body { @read_body(piece) } else { @replies.push_back(@obey(piece)) }
     }
@@ -112,4 +112,27 @@ test "an address with a line break in it can't add a recipient" {
   expect tasks.isolated(() => deliver([
     ("bo@example.com>\r\nRCPT TO:<eve@example.net", "Hi"),
   ])) fails tasks.StopReport { .. }
+}
+
+table Word | text: Str {
+  dot      | "."
+  command  | "RSET"
+  space    | " "
+}
+
+table LineBreak | text: Str {
+  crlf          | "\r\n"
+  lf            | "\n"
+  cr            | "\r"
+}
+
+test "any body arrives line for line, and so does the next message" (
+  rows: List<List<Word>>,
+  line_break: LineBreak,
+) {
+  lines = rows.map(words => words.map(word => word.text).join("")) + ["the end"]
+  expect deliver([("bo@example.com", lines.join(line_break.text)), ("cy@example.com", "Hi")]) == [
+    Mail { recipients: ["bo@example.com"], lines },
+    Mail { recipients: ["cy@example.com"], lines: ["Hi"] },
+  ]
 }
