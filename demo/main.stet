@@ -32,8 +32,7 @@ const body_then_usual: Shape<Kind> = Shape<Kind>.many([:more], until: [:send_bod
 
 type Client { smtp: Pipeline<Text, Kind, Text>, bodies: Map<Ticket, Text> = Map() }
 
-// The body is written as it is, so any line of it that begins with a dot needs a second one.
-fn Client.submit_message(edit self, recipients: [Text], body: Str) {
+fn Client.submit_message(edit self, recipients: [Line], body: Str) {
   // If the last message was refused, the server still has its recipients.
   @smtp.submit("RSET", usual)
   @smtp.submit("MAIL FROM:<ann@example.org>", usual)
@@ -43,11 +42,20 @@ fn Client.submit_message(edit self, recipients: [Text], body: Str) {
   @bodies[@smtp.submit("DATA", body_then_usual, :last)] = body
 }
 
+// A lone dot ends the body, so a line that begins with a dot gets a second one, which the server
+// removes. Some servers end a line at a lone CR, so that counts as a line break too.
+fn write_body(body: Str) {
+  for line in body.replace("\r\n", "\n").replace("\r", "\n").lines() {
+    Connection.write_line(if line.starts_with(".") { ".{line}" } else { line })
+  }
+
+  Connection.write_line(".")
+}
+
 fn Client.handle(edit self, event: Event<Text, Text>) {
   match event {
     :part(ticket, line) => if classify(line) == :send_body and @bodies.get(ticket) is some(body) {
-      Connection.write_line(body)
-      Connection.write_line(".")
+      write_body(body)
     }
     :finished(finished) => {
       @bodies.swap_remove(finished.ticket)
