@@ -10,6 +10,13 @@
   last reply comes in, so that they can switch modes first. Being skipped, withdrawn or unsent counts
   too, since no answer will come. What's behind it then goes out in the old mode, unless the user
   disconnects. The alternative is to stop the pipeline whenever a mode change doesn't succeed.
+- **Does a batch error at a synchronization point end its answer?** No: the last stage of its shape is
+  still expected, as PostgreSQL sends it. With a server that sends only the error, the replies after it
+  shift by one unless the user gives that command a plain error. The alternative is to end the answer,
+  and have PostgreSQL's users write `:finishes_answer`.
+- **What if two joined shapes treat the same error differently?** The first rule is used for the whole
+  answer, and the second is ignored without warning. The alternatives are to refuse such a join, or to
+  apply each rule to its own half.
 
 ## Rules that must always hold
 1. Every command gets exactly one outcome, even if the pipeline stops.

@@ -48,7 +48,8 @@ get b: answered
 get c: may_have_run
 ```
 [demo/main.stet](demo/main.stet) is a mail client to start from. Its `Client.run` is the loop that a
-real program needs: take the events, send what can go, and only then wait for a reply.
+real program needs: take the events, send what can go, and only then wait for a reply. It
+assumes that the server offers PIPELINING, which a real client has to check in EHLO's answer.
 
 ## Calls
 | Call | What it does |
@@ -60,10 +61,14 @@ real program needs: take the events, send what can go, and only then wait for a 
 | `cancel(ticket)` | Gives a command its outcome now. It returns `canceled`, `already_finished` or `refused`. |
 | `disconnect()` | Stops the pipeline, and gives every command its outcome. |
 | `reconnect()` | Does the same, and starts again for a new connection. Old tickets stay harmless, which they wouldn't with a new pipeline. Take the old connection's events before you open the new one. |
-| `in_flight_count()`, `is_stopped` | How many answers are due, and whether it has stopped. |
+| `in_flight_count()`, `is_stopped` | How many commands are in flight, including abandoned ones and silent ones behind another, and whether it has stopped. It's 0 just when no reply is due. |
 
-There's no limit on depth. To keep a window, send only while `in_flight_count()` is below it. A
-command costs well under a microsecond, and about 350 bytes plus its own size while it's in line.
+There's no limit on depth. To keep a window, send only while `in_flight_count()` is below it. You need
+one if your writes block, or you and the server can both get stuck writing. If the server holds its
+replies until a flush or a synchronization point, as PostgreSQL does, each window has to include one.
+
+A command costs well under a microsecond, and about 350 bytes plus its own size while it's in line.
+`exactly` adds about 60 bytes for each reply.
 
 ## Shapes
 | Shape | The answer is | As for |
@@ -76,6 +81,10 @@ command costs well under a microsecond, and about 350 bytes plus its own size wh
 | `shape.or_error(kinds)` | or an error, which ends it | SMTP RCPT |
 | `shape.or_error(kinds, :finishes_answer)` | or an error, and then the shape's last stage | PostgreSQL Query |
 | `shape.or_error(kinds, :skips_batch)` | or an error, which also skips the rest of its batch | PostgreSQL Execute |
+
+A shape is one command's answer, so its errors apply to all of it, even if they were added before a
+`then`. An error in `first` that ends the answer leaves out `second`, and if both have a rule for the
+same kind, only `first`'s counts. Submit two commands if the server answers each half on its own.
 
 A reply is tried against the oldest command in flight: as an end, as a part, and then as an error.
 Failing that, it has to be of an unsolicited kind. Otherwise it stops the pipeline as a disconnection
@@ -106,12 +115,20 @@ If the server asks for more partway through, as DATA and AUTH do, put that promp
 write your response yourself when it comes as a part. Once a mode change is sent, `cancel` refuses it,
 and the way to give up is `disconnect`.
 
+Before you take STARTTLS's outcome, pass in every reply that you've already read, and throw away any
+bytes that are left over. A forged reply then stops the pipeline. If it stayed in your buffer, it would
+answer the first encrypted command.
+
 ## Batches
 A batch ends at a command that's submitted with `is_sync_point: true`. A `:skips_batch` error skips
 every command up to that one, including those that you submit later. So end the failed batch before you
-retry its commands. If the synchronization point itself gets such an error, it skips nothing and goes
-straight to the last stage of its shape, as after a `:finishes_answer` error. It can't be canceled until
-it's sent, and canceling any other command leaves the rest of its batch to run.
+retry its commands. A synchronization point can't be canceled until it's sent, and canceling any other
+command leaves the rest of its batch to run.
+
+If the synchronization point itself gets such an error, it skips nothing and goes straight to the last
+stage of its shape, as after a `:finishes_answer` error. That suits PostgreSQL's Sync. If your server
+sends nothing after that error, give the synchronization point a plain `or_error(kinds)`, or it will
+take the next command's reply as its own.
 
 ## What's proved
 These hold for any calls in any order.
@@ -120,7 +137,7 @@ These hold for any calls in any order.
   submitted with it.
 - **Replies.** One that fits goes to the oldest command in flight, once and unchanged, and never to
   another. If that command was canceled, it's swallowed.
-- **Shapes.** The functions that build them, and each kind of error, do what the table says. A command
+- **Shapes.** The functions that build them, and each kind of error, do what "Shapes" says. A command
   is `answered` only if its answer reached its end with no error, and `failed` only if it had one.
 - **Canceling** moves nothing in line, and what's in flight after a reply doesn't depend on what was
   canceled. The outcome is `abandoned` if the command was sent, and `withdrawn` if it wasn't.
@@ -158,7 +175,8 @@ simulated server that marks each reply with its cause. Only they show that:
   answering
 - outcomes that come together, as at a disconnection, come oldest first
 - `in_flight_count`, the defaults of optional arguments and the way that an outcome prints are right
-- the demo works, and the example above prints what it shows from a project that imports the package
+- the demo delivers each body whole and to its own recipients, against a fake mail server
+- the example above prints what it shows from a project that imports the package
 - a million commands can be in flight at once
 
 `or_error` checks at run time that its shape isn't silent, and `exactly` that its count is at least 1.

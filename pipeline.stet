@@ -500,8 +500,8 @@ pub fn Pipeline.reconnect(edit self) {
   @is_stopped = false
 }
 
-// The number of commands that were sent and whose answers are still due, even if they were
-// abandoned.
+// The number of commands that were sent and are still in line. That includes abandoned ones, and
+// silent ones that are behind another.
 pub fn Pipeline.in_flight_count(self) -> Size { @in_flight.size }
 
 fn Pipeline.may_send(self, entry: Entry<Kind>) -> Bool {
