@@ -1,4 +1,5 @@
-import ./helpers { batched, events, new_line, sent, sync }
+import pipeline { Shape }
+import ./helpers { Kind, batched, events, new_line, sent, sync }
 
 test "an error skips the rest of its batch, and not the next one" {
   var line = new_line()
@@ -49,6 +50,57 @@ test "an error at a synchronization point skips nothing" {
   line.receive(:ready, "2")
   line.receive(:ok, "3")
   expect events(edit line) == ["#0 part 1", "sync failed 2", "a answered 3"]
+}
+
+test "a batch error at a synchronization point ends its answer, even an abandoned one" {
+  var line = new_line()
+  a = line.submit("a", batched, is_sync_point: true)
+  line.submit("b", batched)
+  line.submit("c", batched, is_sync_point: true)
+  expect sent(edit line) == ["a", "b", "c"]
+  is_canceled = each(false, true)
+  if is_canceled { expect line.cancel(a) == :canceled }
+  line.receive(:error, "e")
+  line.receive(:ok, "b")
+  line.receive(:ok, "c")
+  expect events(edit line)
+    == [if is_canceled { "a abandoned" } else { "a failed e" }, "b answered b", "c answered c"]
+  expect line.in_flight_count() == 0 and not line.is_stopped
+}
+
+test "a batch error partway through a synchronization point's answer skips nothing unsent" {
+  var line = new_line()
+  shape = Shape<Kind>.one([:header]).then(Shape.one([:row])).then(Shape.one([:done]))
+  line.submit("s", shape.or_error([:error], :skips_batch), is_sync_point: true)
+  expect sent(edit line) == ["s"]
+  line.submit("b", batched)
+  line.receive(:header, "h")
+  line.receive(:error, "e")
+  expect events(edit line) == ["#0 part h", "s failed e"] and line.in_flight_count() == 0
+  line.submit("d", batched)
+  expect sent(edit line) == ["b", "d"]
+  line.receive(:ok, "b")
+  line.receive(:ok, "d")
+  expect events(edit line) == ["b answered b", "d answered d"]
+}
+
+test "only `finishes_answer` lets a synchronization point's answer go on after an error" {
+  var line = new_line()
+  goes_on = each(true, false)
+  shape = Shape<Kind>.one([:ready])
+    .or_error([:error], if goes_on { :finishes_answer } else { :skips_batch })
+
+  line.submit("s", shape, is_sync_point: true)
+  line.submit("b", batched)
+  expect sent(edit line) == ["s", "b"]
+  line.receive(:error, "e")
+  line.receive(:ready, "r")
+  line.receive(:ok, "b")
+  if goes_on {
+    expect events(edit line) == ["#0 part e", "s failed r", "b answered b"] and not line.is_stopped
+  } else {
+    expect events(edit line) == ["s failed e", "b may_have_run", "unexpected r"] and line.is_stopped
+  }
 }
 
 test "an abandoned command's error still skips its batch" {
