@@ -334,6 +334,16 @@ pub fn Pipeline.receive<Command: Owned, Kind: Owned + Equal, Reply: Owned>(
     )
   }
 
+  // A batch error is the last reply that its command takes, wherever that is in its batch.
+  claim if first is some(head) and head.shape.error_at(head.progress, kind) == :skips_batch {
+    not @is_open(head.ticket) and every entry in @in_flight { entry.ticket > head.ticket }
+  }
+
+  // No reply to a synchronization point skips a command, now or when it's submitted.
+  claim if first is some(head) and head.is_sync_point {
+    @ledger.only_adds(old @ledger, event => event.skipped() is none) and not @is_skipping
+  }
+
   // An error that fails a batch skips the rest of it, and no reply skips anything else.
   spec rest = (old self).line()[min(1, old @in_flight.size)..]
   spec batch = rest[..batch_size(rest)]

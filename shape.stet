@@ -164,7 +164,11 @@ internal spec fn Shape.expects<Kind: Owned + Equal>(self, progress: Progress, ki
 }
 
 // What the server does next, if a reply of this kind is an error at this point in the answer.
-spec fn Shape.error_at<Kind: Owned + Equal>(self, progress: Progress, kind: Kind) -> AfterError? {
+internal spec fn Shape.error_at<Kind: Owned + Equal>(
+  self,
+  progress: Progress,
+  kind: Kind,
+) -> AfterError? {
   stage = try @stages.get(progress.stage)
   if stage.ends.has(kind) or stage.parts.has(kind) { return none }
   @errors.first_where(rule => rule.kind == kind)?.after
