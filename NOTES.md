@@ -10,10 +10,6 @@
   last reply comes in, so that they can switch modes first. Being skipped, withdrawn or unsent counts
   too, since no answer will come. What's behind it then goes out in the old mode, unless the user
   disconnects. The alternative is to stop the pipeline whenever a mode change doesn't succeed.
-- **Does a batch error at a synchronization point end its answer?** No: the last stage of its shape is
-  still expected, as PostgreSQL sends it. With a server that sends only the error, the replies after it
-  shift by one unless the user gives that command a plain error. The alternative is to end the answer,
-  and have PostgreSQL's users write `:finishes_answer`.
 - **What if two joined shapes treat the same error differently?** The first rule is used for the whole
   answer, and the second is ignored without warning. The alternatives are to refuse such a join, or to
   apply each rule to its own half.
@@ -27,8 +23,11 @@
 4. A reply that fits no expected shape stops the pipeline. Nothing more is sent or delivered on that
    connection.
 5. A command that's reported as unsent was never sent, so it's safe to send it elsewhere.
-6. An error skips the rest of its own batch, and nothing from the next synchronization point on.
+6. A batch error skips the rest of its own batch. No error skips anything from the next synchronization
+   point on, and an error at a synchronization point skips nothing.
 7. Commands are sent in the order that they were submitted, and none is sent twice.
+8. A batch error is the last reply that its command takes, whether or not that command is a
+   synchronization point.
 
 ## Other rules
 - Replies that come after the pipeline has stopped are dropped, even unsolicited ones.

@@ -79,8 +79,8 @@ A command costs well under a microsecond, and about 350 bytes plus its own size 
 | `Shape.silent()` | nothing, not even an error | PostgreSQL Flush |
 | `first.then(second)` | one shape and then another | POP3 RETR |
 | `shape.or_error(kinds)` | or an error, which ends it | SMTP RCPT |
-| `shape.or_error(kinds, :finishes_answer)` | or an error, and then the shape's last stage | PostgreSQL Query |
-| `shape.or_error(kinds, :skips_batch)` | or an error, which also skips the rest of its batch | PostgreSQL Execute |
+| `shape.or_error(kinds, :finishes_answer)` | or an error, and then the shape's last stage | PostgreSQL Query and Sync |
+| `shape.or_error(kinds, :skips_batch)` | or an error, which ends it and skips the rest of its batch | PostgreSQL Execute |
 
 A shape is one command's answer, so its errors apply to all of it, even if they were added before a
 `then`. An error in `first` that ends the answer leaves out `second`, and if both have a rule for the
@@ -125,10 +125,9 @@ every command up to that one, including those that you submit later. So end the 
 retry its commands. A synchronization point can't be canceled until it's sent, and canceling any other
 command leaves the rest of its batch to run.
 
-If the synchronization point itself gets such an error, it skips nothing and goes straight to the last
-stage of its shape, as after a `:finishes_answer` error. That suits PostgreSQL's Sync. If your server
-sends nothing after that error, give the synchronization point a plain `or_error(kinds)`, or it will
-take the next command's reply as its own.
+If the synchronization point itself gets such an error, it fails with that reply, and nothing is
+skipped. If your server still closes the answer after the error, use `:finishes_answer`. PostgreSQL's
+Sync is `Shape.one([:ready]).or_error([:error], :finishes_answer)`.
 
 ## What's proved
 These hold for any calls in any order.
@@ -151,7 +150,8 @@ These hold for any calls in any order.
   if it wasn't. So does `reconnect`, which leaves nothing in line to take the new connection's replies.
   A command that's `unsent` or `withdrawn` is never sent.
 - **Batches.** A batch's error skips every command before the next synchronization point, including
-  those submitted later, and no other command is ever `skipped`. A synchronization point keeps its turn
+  those submitted later, and no other command is ever `skipped`. It's the last reply that its command
+  takes, even at a synchronization point, where it skips nothing. A synchronization point keeps its turn
   to be sent unless the pipeline stops.
 - **Sending.** Commands are sent in order, and none twice. Only a silent one is `unconfirmed`.
 - **No stalls.** When there's nothing to send, no event to take and nothing in flight, every outcome

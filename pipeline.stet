@@ -336,12 +336,7 @@ pub fn Pipeline.receive<Command: Owned, Kind: Owned + Equal, Reply: Owned>(
 
   // A batch error is the last reply that its command takes, wherever that is in its batch.
   claim if first is some(head) and head.shape.error_at(head.progress, kind) == :skips_batch {
-    not @is_open(head.ticket) and every entry in @in_flight { entry.ticket > head.ticket }
-  }
-
-  // No reply to a synchronization point skips a command, now or when it's submitted.
-  claim if first is some(head) and head.is_sync_point {
-    @ledger.only_adds(old @ledger, event => event.skipped() is none) and not @is_skipping
+    not @is_open(head.ticket) and ends_with(old @in_flight.items()[1..], @in_flight.items())
   }
 
   // An error that fails a batch skips the rest of it, and no reply skips anything else.
@@ -373,6 +368,11 @@ pub fn Pipeline.receive<Command: Owned, Kind: Owned + Equal, Reply: Owned>(
 
   claim @is_skipping
     == if fails_batch { batch.size == rest.size } else { old @is_skipping and not @is_stopped }
+
+  // No reply to a synchronization point skips a command, now or when it's submitted.
+  claim if first is some(head) and head.is_sync_point {
+    @ledger.only_adds(old @ledger, event => event.skipped() is none) and not @is_skipping
+  }
 
   if @is_stopped { return }
   edit head = @in_flight.first() else return @receive_unclaimed(kind, reply)

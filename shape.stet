@@ -8,8 +8,8 @@ pub type AfterError =
   | ends_answer
   // It still closes this answer, so the command goes on to the last stage of its shape.
   | finishes_answer
-  // It ignores every command up to the next synchronization point. A synchronization point that
-  // gets such an error has nothing left to skip, and goes on to its last stage.
+  // It ends this answer, and ignores every command up to the next synchronization point. A
+  // synchronization point that gets such an error has nothing left to skip.
   | skips_batch
 
 // Any number of `parts`, and then one of `ends`.
@@ -126,12 +126,12 @@ internal fn Shape.fit<Kind: Owned + Equal>(
   }
 
   claim if error is some(after) {
-    if after == :ends_answer {
-      result is :fails_command
+    if after == :finishes_answer {
+      result is :continues(next) and next.stage == @stages.size - 1
     } else if after == :skips_batch and not is_sync_point {
       result is :fails_batch
     } else {
-      result is :continues(next) and next.stage == @stages.size - 1
+      result is :fails_command
     }
   }
 
@@ -149,8 +149,8 @@ internal fn Shape.fit<Kind: Owned + Equal>(
   rule = @errors.first_where(rule => rule.kind == kind) else return :misfit
   match rule.after {
     :ends_answer => :fails_command
-    :skips_batch if not is_sync_point => :fails_batch
-    :finishes_answer | :skips_batch => :continues(Progress { stage: last, has_failed: true })
+    :finishes_answer => :continues(Progress { stage: last, has_failed: true })
+    :skips_batch => if is_sync_point { :fails_command } else { :fails_batch }
   }
 }
 

@@ -52,7 +52,7 @@ test "after some errors, the last stage still has to come" {
 test "an error fails its batch, unless it comes at a synchronization point" {
   shape = Shape<Kind>.one([:ready]).or_error([:error], :skips_batch)
   expect last_fit(shape, [:error]) == :fails_batch
-  expect last_fit(shape, [:error, :ready], is_sync_point: true) == :fails_command
+  expect last_fit(shape, [:error], is_sync_point: true) == :fails_command
 }
 
 // A header, rows until they're done, and then more rows until the server is ready.
@@ -65,13 +65,7 @@ test "an answer that has had an error still fails after more parts" {
 
 test "an error that doesn't end the answer goes straight to its last stage" {
   is_sync_point = each(false, true)
-  after = if is_sync_point {
-    each(AfterError.finishes_answer, AfterError.skips_batch)
-  } else {
-    :finishes_answer
-  }
-
-  shape = three_stages.or_error([:error], after)
+  shape = three_stages.or_error([:error], :finishes_answer)
   expect last_fit(shape, [:error, :ready], is_sync_point) == :fails_command
   expect last_fit(shape, [:error, each(:header, :done)], is_sync_point) == :misfit
 }

@@ -53,7 +53,7 @@ test "an answer of any shape ends where the server ends it, and fails if it had 
     replies.truncate(Int(error.position) % replies.size)
     replies.push(:error)
     skips_batch = error.after == :skips_batch and not is_sync_point
-    if error.after != :ends_answer and not skips_batch { replies.extend(stages[stages.size - 1]) }
+    if error.after == :finishes_answer { replies.extend(stages[stages.size - 1]) }
   }
 
   var line = Pipeline<Text, Kind, Kind>.new()

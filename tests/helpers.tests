@@ -7,7 +7,7 @@ pub type Line = Pipeline<Text, Kind, Text>
 pub const simple: Shape<Kind> = Shape<Kind>.one([:ok]).or_error([:error])
 pub const rows: Shape<Kind> = Shape<Kind>.many([:row], until: [:ok]).or_error([:error])
 pub const batched: Shape<Kind> = Shape<Kind>.one([:ok]).or_error([:error], :skips_batch)
-pub const sync: Shape<Kind> = Shape<Kind>.one([:ready]).or_error([:error], :skips_batch)
+pub const sync: Shape<Kind> = Shape<Kind>.one([:ready]).or_error([:error], :finishes_answer)
 pub const silent: Shape<Kind> = Shape<Kind>.silent()
 
 pub fn new_line() -> Line { Line.new(unsolicited: [:notice]) }

@@ -25,8 +25,9 @@ table effect(verb: Verb, kind: Kind, is_begun: Bool, is_sync_point: Bool) -> Eff
   :simple or :rows or :batched | :ok    | _     | _     => :end
   :simple or :rows             | :error | _     | _     => :error
   :rows                        | :row   | _     | _     => :part
-  :batched or :sync            | :error | _     | false => :batch_error
-  :batched or :sync or :query  | :error | _     | _     => :part
+  :batched                     | :error | _     | false => :batch_error
+  :batched                     | :error | _     | true  => :error
+  :sync or :query              | :error | _     | _     => :part
   :sync                        | :ready | _     | _     => :end
   :query                       | :ok    | false | _     => :part
   :query                       | :ready | true  | _     => :end

@@ -4,7 +4,9 @@ import pipeline { Outcome, Pipeline, Ticket, Travel }
 import random
 import ./helpers { Kind, batched, rows, silent, sync }
 
-type Verb = select | update | flush | sync
+// `sync` and `commit` both end a batch. The server closes its answer after an error only for
+// `sync`.
+type Verb = select | update | flush | sync | commit
 data Command { number: Int, verb: Verb, travel: Travel }
 data Reply { kind: Kind, cause: Int? }
 
@@ -18,7 +20,7 @@ data Server {
 
 fn Server.run_next(edit self, edit rng: random.Rng) {
   command = @inbox.pop_front() else return
-  if @is_skipping and command.verb != :sync { return }
+  if @is_skipping and command.verb is not :sync | :commit { return }
   @ran.add(command.number)
   is_error = command.verb != :flush and rng.below(6) == 0
   if is_error { @failed.add(command.number) }
@@ -26,7 +28,7 @@ fn Server.run_next(edit self, edit rng: random.Rng) {
   end: Kind = if is_error { :error } else { :ok }
   kinds: List<Kind> = match command.verb {
     :select => List.filled(rng.below(3), Kind.row) + [end]
-    :update => [end]
+    :update | :commit => [end]
     :flush => []
     :sync => if is_error { [:error, :ready] } else { [:ready] }
   }
@@ -49,14 +51,14 @@ data World {
 fn World.submit(edit self, verb: Verb, travel: Travel) {
   shape = match verb {
     :select => rows
-    :update => batched
+    :update | :commit => batched
     :flush => silent
     :sync => sync
   }
 
   command = Command { number: @tickets.size, verb, travel }
   if travel != :pipelined { @mode_changes.push(command.number) }
-  @tickets.push(@line.submit(command, shape, travel, is_sync_point: verb == :sync))
+  @tickets.push(@line.submit(command, shape, travel, is_sync_point: verb is :sync | :commit))
 }
 
 fn World.send(edit self) {
