@@ -1,7 +1,7 @@
 // A small protocol for the tests, whose commands and replies are both text.
 import pipeline { Event, Outcome, Pipeline, Shape }
 
-pub type Kind = ok | header | row | done | error | ready | notice
+pub type Kind = ok | header | row | done | error | fatal | busy | ready | notice
 pub type Line = Pipeline<Text, Kind, Text>
 
 pub const simple: Shape<Kind> = Shape<Kind>.one([:ok]).or_error([:error])
