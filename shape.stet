@@ -19,6 +19,10 @@ type ErrorRule<Kind: Owned> { kind: Kind, after: AfterError }
 
 // The answer that a command expects, in terms of the user's own kinds of reply.
 pub type Shape<Kind: Owned> { stages: List<Stage<Kind>>, errors: List<ErrorRule<Kind>> = [] }
+  // No rule can override another.
+  claim every rule in @errors {
+    every other in @errors { rule.kind != other.kind or rule.after == other.after }
+  }
 
 pub type ReplyCount = Int where it >= 1
 
