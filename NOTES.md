@@ -10,9 +10,6 @@
   last reply comes in, so that they can switch modes first. Being skipped, withdrawn or unsent counts
   too, since no answer will come. What's behind it then goes out in the old mode, unless the user
   disconnects. The alternative is to stop the pipeline whenever a mode change doesn't succeed.
-- **What if two joined shapes treat the same error differently?** The first rule is used for the whole
-  answer, and the second is ignored without warning. The alternatives are to refuse such a join, or to
-  apply each rule to its own half.
 
 ## Rules that must always hold
 1. Every command gets exactly one outcome, even if the pipeline stops.
@@ -28,6 +25,7 @@
 7. Commands are sent in the order that they were submitted, and none is sent twice.
 8. A batch error is the last reply that its command takes, whether or not that command is a
    synchronization point.
+9. No shape that can be built has an error rule that another one overrides.
 
 ## Other rules
 - Replies that come after the pipeline has stopped are dropped, even unsolicited ones.

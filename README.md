@@ -83,8 +83,13 @@ A command costs well under a microsecond, and about 350 bytes plus its own size 
 | `shape.or_error(kinds, :skips_batch)` | or an error, which ends it and skips the rest of its batch | PostgreSQL Execute |
 
 A shape is one command's answer, so its errors apply to all of it, even if they were added before a
-`then`. An error in `first` that ends the answer leaves out `second`, and if both have a rule for the
-same kind, only `first`'s counts. Submit two commands if the server answers each half on its own.
+`then`. An error in `first` that ends the answer leaves out `second`. Submit two commands if the server
+answers each half on its own.
+
+A shape can have only one rule for each kind of error. `then` and `or_error` panic if they would give a
+kind two different rules, however deep in a join the other one is. Different kinds can have different
+rules, and a kind can be given the same rule again. If an error means different things at different
+points in an answer, classify it as two kinds.
 
 A reply is tried against the oldest command in flight: as an end, as a part, and then as an error.
 Failing that, it has to be of an unsolicited kind. Otherwise it stops the pipeline as a disconnection
@@ -173,10 +178,13 @@ The tests compare the package with a plain model, play answers to generated shap
 simulated server that marks each reply with its cause. Only they show that:
 - the outcomes match what such a server really ran, and no command is left waiting while it keeps
   answering
+- `then` and `or_error` accept every set of rules that don't conflict
 - outcomes that come together, as at a disconnection, come oldest first
 - `in_flight_count`, the defaults of optional arguments and the way that an outcome prints are right
 - the demo delivers each body whole and to its own recipients, against a fake mail server
 - the example above prints what it shows from a project that imports the package
 - a million commands can be in flight at once
 
-`or_error` checks at run time that its shape isn't silent, and `exactly` that its count is at least 1.
+Three limits are checked on every call, with a panic: that `or_error`'s shape isn't silent, that
+`exactly`'s count is at least 1, and that `then` and `or_error` give no kind two different rules. It's
+proved that no shape gets past that last check with a rule that another overrides.

@@ -60,8 +60,10 @@ pub fn Shape.exactly<Kind: Owned + Copy>(count: ReplyCount, kinds: [Kind]) -> Sh
   Shape { stages: List.filled(count, Stage<Kind> { parts: [], ends: copy kinds }) }
 }
 
-// This shape's replies, and then those of `next`. The errors of both apply to the whole answer.
-pub fn Shape.then(take self, take next: Shape<Kind>) -> Shape<Kind> {
+// This shape's replies, and then those of `next`. The errors of both apply to the whole answer, so
+// a kind of error that's in both has to have the same rule in each.
+pub fn Shape.then<Kind: Owned + Equal>(take self, take next: Shape<Kind>) -> Shape<Kind> {
+  require every rule in next.errors { @allows_rule(rule.kind, rule.after) }
   claim identical(result.stages, old @stages + old next.stages)
   claim identical(result.errors, old @errors + old next.errors)
 
@@ -70,19 +72,26 @@ pub fn Shape.then(take self, take next: Shape<Kind>) -> Shape<Kind> {
   self
 }
 
-// Lets a reply of one of these kinds make the command fail, at any point in its answer.
-pub fn Shape.or_error<Kind: Owned + Copy>(
+// Lets a reply of one of these kinds make the command fail, at any point in its answer. A kind
+// that already has a rule can only be given that same rule again.
+pub fn Shape.or_error<Kind: Owned + Copy + Equal>(
   take self,
   kinds: [Kind],
   after: AfterError = :ends_answer,
 ) -> Shape<Kind> {
   // If a command only replied when it failed, nobody could tell its error from the next command's.
   require not @is_silent()
+  require every kind in kinds { @allows_rule(kind, after) }
   claim identical(result.stages, old @stages)
   claim identical(result.errors, old @errors + kinds.map(kind => ErrorRule { kind, after }))
 
   for kind in kinds { @errors.push(ErrorRule { kind, after }) }
   self
+}
+
+// Whether this kind of error has either this rule or none.
+fn Shape.allows_rule<Kind: Owned + Equal>(self, kind: Kind, after: AfterError) -> Bool {
+  @errors.all(rule => rule.kind != kind or rule.after == after)
 }
 
 // How much of an answer has come.

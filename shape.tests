@@ -75,11 +75,8 @@ test "joined shapes share their errors" {
   expect last_fit(shape, [:error]) == :fails_command
 }
 
-test "a kind that's listed twice is an end, then a part, and then its first error" {
-  shape = Shape<Kind>.many([:row, :done], until: [:done])
-    .or_error([:row, :done, :error])
-    .or_error([:error], :finishes_answer)
-
+test "a kind that's listed twice is an end, then a part, and then an error" {
+  shape = Shape<Kind>.many([:row, :done], until: [:done]).or_error([:row, :done, :error])
   expect last_fit(shape, [:row, :done]) == :completes
   expect last_fit(shape, [:error]) == :fails_command
 }
