@@ -19,9 +19,9 @@ type ErrorRule<Kind: Owned> { kind: Kind, after: AfterError }
 
 // The answer that a command expects, in terms of the user's own kinds of reply.
 pub type Shape<Kind: Owned> { stages: List<Stage<Kind>>, errors: List<ErrorRule<Kind>> = [] }
-  // No rule can override another.
-  claim every rule in @errors {
-    every other in @errors { rule.kind != other.kind or rule.after == other.after }
+  // No kind is listed twice, so no rule can override another, and repeats can't slow a search.
+  claim every later in 0..@errors.size {
+    every earlier in 0..later { @errors[earlier].kind != @errors[later].kind }
   }
 
 pub type ReplyCount = Int where it >= 1
