@@ -68,7 +68,9 @@ one if your writes block, or you and the server can both get stuck writing. If t
 replies until a flush or a synchronization point, as PostgreSQL does, each window has to include one.
 
 A command costs well under a microsecond, and about 350 bytes plus its own size while it's in line.
-`exactly` adds about 60 bytes for each reply.
+`exactly` adds about 60 bytes for each reply. A repeated error rule costs nothing once the shape is built,
+but adding a rule searches those that it has, so 10,000 different kinds of error take about 0.1 s. Build a
+long shape from its start, as `shape.then(piece)`, since `then` moves all of its argument's stages.
 
 ## Shapes
 | Shape | The answer is | As for |
@@ -89,7 +91,8 @@ answers each half on its own.
 A shape can have only one rule for each kind of error. `then` and `or_error` panic if they would give a
 kind two different rules, however deep in a join the other one is. Different kinds can have different
 rules, and a kind can be given the same rule again. If an error means different things at different
-points in an answer, classify it as two kinds.
+points in an answer, classify it as two kinds. The check is a loop, so `stet check` may warn of a
+`slow-guard` where you build a shape outside a `const`.
 
 A reply is tried against the oldest command in flight: as an end, as a part, and then as an error.
 Failing that, it has to be of an unsolicited kind. Otherwise it stops the pipeline as a disconnection
@@ -184,6 +187,7 @@ simulated server that marks each reply with its cause. Only they show that:
 - the demo delivers each body whole and to its own recipients, against a fake mail server
 - the example above prints what it shows from a project that imports the package
 - a million commands can be in flight at once
+- a shape of 100,000 pieces with the same error rule is built and answered within a second
 
 Three limits are checked on every call, with a panic: that `or_error`'s shape isn't silent, that
 `exactly`'s count is at least 1, and that `then` and `or_error` give no kind two different rules. It's

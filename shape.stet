@@ -65,10 +65,12 @@ pub fn Shape.exactly<Kind: Owned + Copy>(count: ReplyCount, kinds: [Kind]) -> Sh
 pub fn Shape.then<Kind: Owned + Equal>(take self, take next: Shape<Kind>) -> Shape<Kind> {
   require every rule in next.errors { @allows_rule(rule.kind, rule.after) }
   claim identical(result.stages, old @stages + old next.stages)
-  claim identical(result.errors, old @errors + old next.errors)
+  claim every rule: ErrorRule<Kind> {
+    result.errors.has(rule) == ((old @errors).has(rule) or (old next.errors).has(rule))
+  }
 
   @stages.append(take next.stages)
-  @errors.append(take next.errors)
+  for rule in take next.errors { @errors.push_unique(rule) }
   self
 }
 
@@ -83,9 +85,12 @@ pub fn Shape.or_error<Kind: Owned + Copy + Equal>(
   require not @is_silent()
   require every kind in kinds { @allows_rule(kind, after) }
   claim identical(result.stages, old @stages)
-  claim identical(result.errors, old @errors + kinds.map(kind => ErrorRule { kind, after }))
+  claim every rule: ErrorRule<Kind> {
+    result.errors.has(rule)
+      == ((old @errors).has(rule) or (kinds.has(rule.kind) and rule.after == after))
+  }
 
-  for kind in kinds { @errors.push(ErrorRule { kind, after }) }
+  for kind in kinds { @errors.push_unique(ErrorRule { kind, after }) }
   self
 }
 
