@@ -1,22 +1,15 @@
 # Notes
 
 ## Open questions about the spec
-- **What does canceling a mode-changing command do once it's sent?** Swallowing its answer would leave
-  the user in the wrong mode, such as plain text after STARTTLS. So the cancel is refused, and the
-  command gets its real outcome.
-- **What does canceling an unsent synchronization point do?** Dropping it would join two batches, so
-  that an error in one skips the other. So that cancel is refused too.
-- **When is a mode-changing command "answered"?** When the user has taken its outcome, and not when its
-  last reply comes in, so that they can switch modes first. Being skipped, withdrawn or unsent counts
-  too, since no answer will come. What's behind it then goes out in the old mode, unless the user
-  disconnects. The alternative is to stop the pipeline whenever a mode change doesn't succeed.
+None.
 
 ## Rules that must always hold
 1. Every command gets exactly one outcome, even if the pipeline stops.
 2. A reply only ever goes to the command that caused it. Canceling a command never shifts a reply onto
    another one.
-3. Nothing is sent behind a mode-changing command until the user has taken its outcome, even if it was
-   never sent. One that travels alone isn't sent until everything ahead of it is answered.
+3. Nothing is sent behind a mode-changing command until the user has taken its outcome, however it ends,
+   and even if it was never sent. One that travels alone isn't sent until everything ahead of it is
+   answered.
 4. A reply that fits no expected shape stops the pipeline. Nothing more is sent or delivered on that
    connection.
 5. A command that's reported as unsent was never sent, so it's safe to send it elsewhere.
@@ -26,6 +19,11 @@
 8. A batch error is the last reply that its command takes, whether or not that command is a
    synchronization point.
 9. No shape that can be built has an error rule that another one overrides.
+10. A cancel is refused for a mode change that has been sent, since only its answer says what mode the
+    server is in. It's also refused for a synchronization point that hasn't been sent, since dropping
+    that would join two batches.
+11. A mode change that doesn't succeed doesn't stop the pipeline, since a refused DATA or AUTH is
+    ordinary.
 
 ## Other rules
 - Replies that come after the pipeline has stopped are dropped, even unsolicited ones.

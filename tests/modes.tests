@@ -40,6 +40,17 @@ test "nothing is sent until the user has seen how the mode change went" {
   expect events(edit line) == ["password unsent"]
 }
 
+test "a mode change that fails doesn't stop the pipeline" {
+  var line = new_line()
+  line.submit("AUTH", simple, each(:last, :alone))
+  line.submit("QUIT", simple)
+  _ = sent(edit line)
+  line.receive(:error, "no")
+  expect events(edit line) == ["AUTH failed no"] and sent(edit line) == ["QUIT"]
+  line.receive(:ok, "bye")
+  expect events(edit line) == ["QUIT answered bye"] and not line.is_stopped
+}
+
 test "a reply that's smuggled in behind a mode change answers nothing" {
   var line = new_line()
   line.submit("STARTTLS", simple, :alone)
