@@ -170,7 +170,7 @@ These hold for any calls in any order.
 
 Where the proofs stop:
 - The code is generic, and they're checked for Int commands, kinds and replies, and for the types of
-  the demo and test/deep.stet in the calls that those make. The last one above is for Int alone.
+  the demo and the programs in test/, in the calls that those make. The last one above is for Int alone.
 - They're about the package, and not your server. `skipped` means that a command didn't run only if
   the server really does skip a batch after that error.
 - Nothing can check that your shapes are true to your server: if it leaves out an answer and the next
