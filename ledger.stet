@@ -8,8 +8,12 @@ must only panic explicitly
 import ./events { Event, Finished, Outcome, Ticket }
 import ./ticket_set { TicketSet }
 
+// Names a batch by the ticket of its first command.
+internal type Batch = distinct Int
+
 internal data OpenCommand<Command: Owned> {
   command: Command,
+  batch: Batch,
   is_sync_point: Bool,
   changes_mode: Bool,
   is_sent: Bool = false,
@@ -66,13 +70,14 @@ internal fn Ledger.new() -> Ledger<Command, Reply> { Ledger {} }
 internal fn Ledger.add(
   edit self,
   take command: Command,
+  batch: Batch,
   is_sync_point: Bool = false,
   changes_mode: Bool = false,
 ) -> Ticket {
   ticket = Ticket(@issued)
   @issued += 1
-  @added = proof_only(@added + [OpenCommand { command, is_sync_point, changes_mode }])
-  @open[ticket] = OpenCommand { command, is_sync_point, changes_mode }
+  @added = proof_only(@added + [OpenCommand { command, batch, is_sync_point, changes_mode }])
+  @open[ticket] = OpenCommand { command, batch, is_sync_point, changes_mode }
   if changes_mode { @mode_changes.add(ticket) }
   ticket
 }

@@ -10,7 +10,7 @@ fn finished(ticket: Ticket, command: Str, outcome: Outcome<Int>) -> Event<Text, 
 
 test "nothing more happens to a command that has its outcome" {
   var ledger = Ledger<Text, Int>.new()
-  a = ledger.add("a")
+  a = ledger.add("a", Batch(0))
   ledger.add_part(a, 1)
   ledger.finish(a, :answered(2))
   ledger.add_part(a, 3)
@@ -22,9 +22,9 @@ test "nothing more happens to a command that has its outcome" {
 
 test "commands are cut off oldest first, each by whether it was sent" {
   var ledger = Ledger<Text, Int>.new()
-  a = ledger.add("a")
-  b = ledger.add("b")
-  c = ledger.add("c")
+  a = ledger.add("a", Batch(0))
+  b = ledger.add("b", Batch(0))
+  c = ledger.add("c", Batch(0))
   expect ledger.hand_out(a) == "a" and ledger.hand_out(b) == "b"
   ledger.finish(a, :answered(1))
   ledger.cut_off_all()

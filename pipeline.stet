@@ -11,7 +11,7 @@ part terms
 must only panic explicitly
 
 import ./events
-import ./ledger { Ledger }
+import ./ledger { Batch, Ledger }
 import ./shape as shapes { Fit, Progress }
 
 pub type Shape<Kind: Owned> = shapes.Shape<Kind>
@@ -54,6 +54,8 @@ pub type Pipeline<Command: Owned, Kind: Owned, Reply: Owned> {
   waiting: Deque<Entry<Kind>> = Deque(),
   // Sent, oldest first. The next reply belongs to the first of them.
   in_flight: Deque<Entry<Kind>> = Deque(),
+  // The batch that the next command will join.
+  batch: Batch = Batch(0),
   // A batch has failed, and the synchronization point that ends it hasn't been submitted yet.
   is_skipping: Bool = false,
   pub readonly is_stopped: Bool = false,
@@ -193,7 +195,7 @@ pub fn Pipeline.submit(
       },
   )
 
-  ticket = @ledger.add(command, is_sync_point, changes_mode: travel != :pipelined)
+  ticket = @ledger.add(command, @batch, is_sync_point, changes_mode: travel != :pipelined)
   if @is_stopped {
     @ledger.finish(ticket, :unsent)
   } else if @is_skipping and not is_sync_point {
@@ -203,6 +205,7 @@ pub fn Pipeline.submit(
     @waiting.push_back(Entry { ticket, shape, travel, is_sync_point })
   }
 
+  if is_sync_point { @batch = Batch(@ledger.issued) }
   ticket
 }
 
@@ -419,7 +422,7 @@ pub fn Pipeline.receive<Command: Owned, Kind: Owned + Equal, Reply: Owned>(
 //
 // It's refused for a mode-changing command that has been sent, since only its answer says what mode
 // the server is in. It's also refused for a synchronization point that hasn't, since dropping
-// that would join two batches.
+// that would join two batches, unless it's the only command that was submitted to its batch.
 pub fn Pipeline.cancel(edit self, ticket: Ticket) -> Cancellation {
   // Nothing moves in line, and no other command is touched.
   claim identical(self, Pipeline { ..old self, ledger: @ledger })
@@ -452,7 +455,8 @@ pub fn Pipeline.cancel(edit self, ticket: Ticket) -> Cancellation {
 
   open = @ledger.open.get(ticket) else return :already_finished
   is_sent = open.is_sent
-  if (open.changes_mode and is_sent) or (open.is_sync_point and not is_sent) { return :refused }
+  ends_others = open.is_sync_point and open.batch != Batch(Int(ticket))
+  if (open.changes_mode and is_sent) or (ends_others and not is_sent) { return :refused }
   @ledger.finish(ticket, if is_sent { :abandoned } else { :withdrawn })
   :canceled
 }
@@ -508,6 +512,7 @@ pub fn Pipeline.reconnect(edit self) {
 
   @disconnect()
   @is_stopped = false
+  @batch = Batch(@ledger.issued)
 }
 
 // The number of commands that were sent and are still in line. That includes abandoned ones, and

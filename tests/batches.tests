@@ -146,3 +146,39 @@ test "a failed batch ends with its connection" {
   line.submit("b", batched)
   expect sent(edit line) == ["b"]
 }
+
+test "a synchronization point that's a batch by itself can be withdrawn" {
+  var line = new_line()
+  line.submit("a", batched)
+  line.submit("sync", sync, is_sync_point: true)
+  b = line.submit("b", batched, is_sync_point: true)
+  line.submit("c", batched, is_sync_point: true)
+  expect line.cancel(b) == :canceled and sent(edit line) == ["a", "sync", "c"]
+  line.receive(:error, "1")
+  line.receive(:ready, "2")
+  line.receive(:ok, "3")
+  expect events(edit line) == ["b withdrawn", "a failed 1", "sync answered 2", "c answered 3"]
+}
+
+test "a synchronization point can't be withdrawn just because the rest of its batch has ended" {
+  var line = new_line()
+  a = line.submit("a", batched)
+  if each(false, true) {
+    expect line.cancel(a) == :canceled and sent(edit line) == []
+  } else {
+    expect sent(edit line) == ["a"]
+    line.receive(each(:ok, :error), "1")
+  }
+
+  end = line.submit("sync", sync, is_sync_point: true)
+  expect line.cancel(end) == :refused
+}
+
+test "reconnecting starts a new batch" {
+  var line = new_line()
+  if each(false, true) { line.disconnect() }
+  line.submit("a", batched)
+  line.reconnect()
+  b = line.submit("b", batched, is_sync_point: true)
+  expect line.cancel(b) == :canceled
+}

@@ -36,6 +36,7 @@ table effect(verb: Verb, kind: Kind, is_begun: Bool, is_sync_point: Bool) -> Eff
 
 data Record {
   order: Order,
+  batch: Int,
   is_sent: Bool = false,
   // The server owes it an answer.
   is_due: Bool = false,
@@ -47,6 +48,8 @@ data Record {
 data Model {
   records: List<Record> = [],
   events: List<Event<Int, Int>> = [],
+  // Counts the synchronization points and the reconnections.
+  batch: Int = 0,
   // The command whose error last failed a batch on this connection.
   batch_failed_at: Int? = none,
   is_stopped: Bool = false,
@@ -118,7 +121,12 @@ fn Model.receive(edit self, kind: Kind, reply: Int) {
 fn Model.cancel(edit self, at: Int) -> Cancellation {
   record = @records.get(at) else return :already_finished
   if record.has_outcome { return :already_finished }
-  is_refused = if record.is_sent { changes_mode(record) } else { record.order.is_sync_point }
+  is_refused = if record.is_sent {
+    changes_mode(record)
+  } else {
+    record.order.is_sync_point and @records.count(other => other.batch == record.batch) > 1
+  }
+
   if is_refused { return :refused }
   @finish(at, if record.is_sent { :abandoned } else { :withdrawn })
   :canceled
@@ -155,7 +163,8 @@ fn take_step(edit line: Line, edit model: Model, step: Step, reply: Int) {
   next = model.records.size
   match step {
     :submit(order) => {
-      model.records.push(Record { order })
+      model.records.push(Record { order, batch: model.batch })
+      if order.is_sync_point { model.batch += 1 }
       expect line.submit(next, shape_of(order.verb), order.travel, order.is_sync_point)
         == Ticket(next)
     }
@@ -182,6 +191,7 @@ fn take_step(edit line: Line, edit model: Model, step: Step, reply: Int) {
       line.reconnect()
       model.disconnect()
       model.is_stopped = false
+      model.batch += 1
     }
   }
 
