@@ -18,9 +18,9 @@ pub type Outcome<Reply: Owned> =
   | withdrawn
   // It was canceled after it was sent, so it may still run. Its answer is swallowed.
   | abandoned
-  // The pipeline stopped before it was sent.
+  // The pipeline stopped, or its batch was cut, before it was sent.
   | unsent
-  // The pipeline stopped after it was sent, and before its whole answer came.
+  // The pipeline stopped, or its batch was cut, after it was sent and before its whole answer came.
   | may_have_run
 
 // Prints just the case's name, since a reply may hold what a log mustn't.

@@ -125,7 +125,13 @@ internal fn Ledger.finish(edit self, ticket: Ticket, take outcome: Outcome<Reply
   @events.push_back(:finished(Finished { ticket, command: take entry.command, outcome }))
 }
 
-// Gives every open command an outcome that says whether it was sent, oldest first.
+// Gives a command an outcome that says whether it was sent, unless it already has one.
+internal fn Ledger.cut_off(edit self, ticket: Ticket) {
+  is_sent = @open.get(ticket)?.is_sent else return
+  @finish(ticket, if is_sent { :may_have_run } else { :unsent })
+}
+
+// Cuts off every open command, oldest first.
 internal fn Ledger.cut_off_all(edit self) {
   claim never panics
   claim @cuts_off(old self)
@@ -141,8 +147,7 @@ internal fn Ledger.cut_off_all(edit self) {
 
     invariant every later in at..tickets.size { @open.has(tickets[later]) }
 
-    is_sent = @open.get(ticket)?.is_sent else panic("each ticket is listed once")
-    @finish(ticket, if is_sent { :may_have_run } else { :unsent })
+    @cut_off(ticket)
   }
 }
 

@@ -38,6 +38,7 @@ pub type Cancellation = canceled | already_finished | refused
 // where it is.
 type Entry<Kind: Owned> {
   ticket: Ticket,
+  batch: Batch,
   shape: Shape<Kind>,
   travel: Travel,
   is_sync_point: Bool,
@@ -45,12 +46,12 @@ type Entry<Kind: Owned> {
 }
   claim @shape.is_silent() or @shape.has_stage(@progress)
 
-// Tracks one connection. `Command` and `Reply` are whatever the user writes and reads, and are only
-// passed along. `Kind` is how the user classifies replies.
+// Tracks one connection at a time. `Command` and `Reply` are whatever the user writes and reads,
+// and are only passed along. `Kind` is how the user classifies replies.
 pub type Pipeline<Command: Owned, Kind: Owned, Reply: Owned> {
   unsolicited: List<Kind>,
   ledger: Ledger<Command, Reply>,
-  // Not sent yet, oldest first.
+  // Not sent on this connection yet, oldest first.
   waiting: Deque<Entry<Kind>> = Deque(),
   // Sent, oldest first. The next reply belongs to the first of them.
   in_flight: Deque<Entry<Kind>> = Deque(),
@@ -58,6 +59,12 @@ pub type Pipeline<Command: Owned, Kind: Owned, Reply: Owned> {
   batch: Batch = Batch(0),
   // A batch has failed, and the synchronization point that ends it hasn't been submitted yet.
   is_skipping: Bool = false,
+  // A batch has been cut, and the synchronization point that ends it hasn't been submitted yet.
+  is_cutting: Bool = false,
+  // The last batch in which a command had a reply or was `unconfirmed`. Those before it have left
+  // the line.
+  begun: Batch? = none,
+  pub readonly is_suspended: Bool = false,
   pub readonly is_stopped: Bool = false,
 }
   // A stopped pipeline has given every command its outcome.
@@ -154,9 +161,9 @@ pub fn Pipeline.new(take unsolicited: List<Kind> = []) -> Pipeline<Command, Kind
   Pipeline { unsolicited, ledger: Ledger.new() }
 }
 
-// Puts a command in line. Its outcome comes right away if the pipeline has stopped (`unsent`) or
-// its batch has already failed (`skipped`). A synchronization point ends a batch, and is never
-// skipped.
+// Puts a command in line. Its outcome comes right away if the pipeline has stopped or its batch
+// has been cut (`unsent`), or if its batch has already failed (`skipped`). A synchronization point
+// ends a batch, and is never skipped.
 pub fn Pipeline.submit(
   edit self,
   take command: Command,
@@ -178,7 +185,16 @@ pub fn Pipeline.submit(
     @line(),
     (old self).line()
       + if @is_open(result) {
-        [Entry { ticket: result, shape: old shape, travel, is_sync_point, progress }]
+        [
+          Entry {
+            ticket: result,
+            batch: old @batch,
+            shape: old shape,
+            travel,
+            is_sync_point,
+            progress,
+          },
+        ]
       } else {
         []
       },
@@ -196,16 +212,20 @@ pub fn Pipeline.submit(
   )
 
   ticket = @ledger.add(command, @batch, is_sync_point, changes_mode: travel != :pipelined)
-  if @is_stopped {
+  if @is_stopped or @is_cutting {
     @ledger.finish(ticket, :unsent)
   } else if @is_skipping and not is_sync_point {
     @ledger.finish(ticket, :skipped)
   } else {
     @is_skipping = false
-    @waiting.push_back(Entry { ticket, shape, travel, is_sync_point })
+    @waiting.push_back(Entry { ticket, batch: @batch, shape, travel, is_sync_point })
   }
 
-  if is_sync_point { @batch = Batch(@ledger.issued) }
+  if is_sync_point {
+    @batch = Batch(@ledger.issued)
+    @is_cutting = false
+  }
+
   ticket
 }
 
@@ -266,6 +286,7 @@ pub fn Pipeline.next_to_send<Command: Owned + Copy, Kind: Owned, Reply: Owned>(
   // Sending ends no command but a silent one.
   claim @ledger.only_adds(old @ledger, event => ends_silent(event, (old self).line()))
 
+  if @is_suspended { return none }
   @drop_withdrawn()
   if not @may_send(try @waiting.first()) { return none }
 
@@ -280,7 +301,8 @@ pub fn Pipeline.next_to_send<Command: Owned + Copy, Kind: Owned, Reply: Owned>(
   Outgoing { ticket, command }
 }
 
-// Takes in the next reply from the connection. It's ignored if the pipeline has stopped.
+// Takes in the next reply from the connection. It's ignored if the pipeline has stopped or is
+// suspended.
 pub fn Pipeline.receive<Command: Owned, Kind: Owned + Equal, Reply: Owned>(
   edit self,
   kind: Kind,
@@ -377,11 +399,12 @@ pub fn Pipeline.receive<Command: Owned, Kind: Owned + Equal, Reply: Owned>(
     @ledger.only_adds(old @ledger, event => event.skipped() is none) and not @is_skipping
   }
 
-  if @is_stopped { return }
+  if @is_stopped or @is_suspended { return }
   edit head = @in_flight.first() else return @receive_unclaimed(kind, reply)
   match head.shape.fit(head.progress, kind, head.is_sync_point) {
     :continues(progress) => {
       head.progress = progress
+      @begun = head.batch
       @ledger.add_part(head.ticket, reply)
     }
     :completes => @finish_head(:answered(reply))
@@ -498,7 +521,9 @@ pub fn Pipeline.disconnect(edit self) {
   claim @is_stopped and @ledger.cuts_off(old @ledger)
 
   @is_stopped = true
+  @is_suspended = false
   @is_skipping = false
+  @is_cutting = false
   @waiting.clear()
   @in_flight.clear()
   @ledger.cut_off_all()
@@ -515,12 +540,46 @@ pub fn Pipeline.reconnect(edit self) {
   @batch = Batch(@ledger.issued)
 }
 
+// Keeps what can safely go on the next connection, because this one is gone. Each batch is carried
+// whole, to wait again with no event, or is cut whole, and ends as at a disconnection. Nothing is
+// sent or received until `resume`. It does nothing if the pipeline has stopped or is suspended.
+pub fn Pipeline.suspend(edit self) {
+  if @is_stopped or @is_suspended { return }
+  cut = @batches_to_cut()
+  @is_suspended = true
+  @is_skipping = false
+  if cut.has(@batch) { @is_cutting = true }
+  while @in_flight.pop_back() is some(entry) {
+    decreases @in_flight.size
+
+    @waiting.push_front(entry)
+  }
+
+  for entry in @waiting {
+    if cut.has(entry.batch) { @ledger.cut_off(entry.ticket) }
+  }
+
+  @waiting.retain(entry => @ledger.open.has(entry.ticket))
+}
+
+// Lets a suspended pipeline send again, once the new connection's handshake is done. It does
+// nothing to any other.
+pub fn Pipeline.resume(edit self) { @is_suspended = false }
+
 // The number of commands that were sent and are still in line. That includes abandoned ones, and
 // silent ones that are behind another.
 pub fn Pipeline.in_flight_count(self) -> Size { @in_flight.size }
 
 fn Pipeline.may_send(self, entry: Entry<Kind>) -> Bool {
   not @ledger.is_held(entry.ticket) and (entry.travel != :alone or @in_flight.is_empty())
+}
+
+// The batches in which a command has had a reply, or has been sent.
+fn Pipeline.batches_to_cut(self) -> Set<Batch> {
+  var cut = Set<Batch>()
+  if @begun is some(batch) { cut.add(batch) }
+  for entry in @in_flight { cut.add(entry.batch) }
+  cut
 }
 
 fn Pipeline.drop_withdrawn(edit self) {
@@ -544,6 +603,7 @@ fn Pipeline.finish_head(edit self, take outcome: Outcome<Reply>) {
   claim @spares_line(old self)
 
   head = @in_flight.pop_front() else panic("the caller has just looked at the first command")
+  @begun = head.batch
   @ledger.finish(head.ticket, outcome)
 }
 

@@ -11,6 +11,8 @@ pub type Call =
   | next_event
   | disconnect
   | reconnect
+  | suspend
+  | resume
 
 // Any calls, in any order and with any shapes and replies, return without a panic. Only
 // `Ledger.add` can run out of room, for tickets or for open commands.
@@ -32,6 +34,8 @@ pub fn make_calls(unsolicited: [Int], calls: [Call]) {
       :next_event => _ = line.next_event()
       :disconnect => line.disconnect()
       :reconnect => line.reconnect()
+      :suspend => line.suspend()
+      :resume => line.resume()
     }
   }
 }

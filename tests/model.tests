@@ -41,6 +41,7 @@ data Record {
   // The server owes it an answer.
   is_due: Bool = false,
   has_outcome: Bool = false,
+  is_withdrawn: Bool = false,
   is_reported: Bool = false,
   replies: List<Kind> = [],
 }
@@ -52,12 +53,15 @@ data Model {
   batch: Int = 0,
   // The command whose error last failed a batch on this connection.
   batch_failed_at: Int? = none,
+  cut_batches: Set<Int> = Set(),
+  is_suspended: Bool = false,
   is_stopped: Bool = false,
 }
 
 fn Model.finish(edit self, at: Int, outcome: Outcome<Int>) {
   if @records[at].has_outcome { return }
   @records[at].has_outcome = true
+  @records[at].is_withdrawn = outcome is :withdrawn
   @events.push(:finished(Finished { ticket: Ticket(at), command: at, outcome }))
 }
 
@@ -71,7 +75,7 @@ fn Model.oldest_due(self) -> Int? { @records.find_where(record => record.is_due)
 // Applies the rules that hold after every call.
 fn Model.tidy(edit self) {
   for at in 0..@records.size {
-    if @is_stopped {
+    if @is_stopped or @cut_batches.has(@records[at].batch) {
       @settle(at, if @records[at].is_sent { :may_have_run } else { :unsent })
     } else if @batch_failed_at is some(failed)
         and failed < at
@@ -84,6 +88,7 @@ fn Model.tidy(edit self) {
 }
 
 fn Model.send(edit self) -> Int? {
+  if @is_suspended { return none }
   at = try @records.find_where(record => not record.is_sent and not record.has_outcome)
   is_held = @records[..at].any(record => changes_mode(record) and not record.is_reported)
   if is_held or (@records[at].order.travel == :alone and @oldest_due() is not none) { return none }
@@ -100,7 +105,7 @@ fn Model.effect_of(self, kind: Kind) -> Effect {
 }
 
 fn Model.receive(edit self, kind: Kind, reply: Int) {
-  if @is_stopped { return }
+  if @is_stopped or @is_suspended { return }
   if kind == :notice { return @events.push(:unsolicited(reply)) }
   found = @effect_of(kind)
   if found == :misfit {
@@ -134,7 +139,25 @@ fn Model.cancel(edit self, at: Int) -> Cancellation {
 
 fn Model.disconnect(edit self) {
   @is_stopped = true
+  @is_suspended = false
   @batch_failed_at = none
+  @tidy()
+}
+
+fn can_be_carried(record: Record) -> Bool {
+  record.replies.is_empty()
+    and (not record.has_outcome or record.is_withdrawn)
+    and not record.is_sent
+}
+
+fn Model.suspend(edit self) {
+  if @is_stopped or @is_suspended { return }
+  @is_suspended = true
+  @batch_failed_at = none
+  for record in @records {
+    if not can_be_carried(record) { @cut_batches.add(record.batch) }
+  }
+
   @tidy()
 }
 
@@ -156,6 +179,8 @@ type Step =
   | next_event
   | disconnect
   | reconnect
+  | suspend
+  | resume
 
 type Line = Pipeline<Int, Kind, Int>
 
@@ -193,10 +218,18 @@ fn take_step(edit line: Line, edit model: Model, step: Step, reply: Int) {
       model.is_stopped = false
       model.batch += 1
     }
+    :suspend => {
+      line.suspend()
+      model.suspend()
+    }
+    :resume => {
+      line.resume()
+      model.is_suspended = false
+    }
   }
 
   model.tidy()
-  expect line.is_stopped == model.is_stopped
+  expect line.is_stopped == model.is_stopped and line.is_suspended == model.is_suspended
   expect line.in_flight_count() == model.records.count(record => record.is_due)
 }
 
@@ -234,4 +267,17 @@ fn busy_step(edit rng: random.Rng) -> Step {
 test "long, busy connections do what the model does" (seed: u32) {
   var rng = random.new(seed)
   compare(List.filled_by(400, _ => busy_step(edit rng)))
+}
+
+fn flaky_step(edit rng: random.Rng) -> Step {
+  match rng.below(20) {
+    0 => :suspend
+    1..=3 => :resume
+    else => busy_step(edit rng)
+  }
+}
+
+test "connections that keep dropping do what the model does" (seed: u32) {
+  var rng = random.new(seed)
+  compare(List.filled_by(400, _ => flaky_step(edit rng)))
 }
