@@ -3,7 +3,8 @@
 // Names one submitted command. A pipeline counts its tickets up from 0.
 pub type Ticket = distinct Int
 
-// How a command ended.
+// How a command ended. One that was sent on an earlier connection is never `skipped`, `withdrawn`
+// or `unsent`.
 pub type Outcome<Reply: Owned> =
   // Its whole answer came, and this is the last reply.
   | answered(Reply)
@@ -21,6 +22,7 @@ pub type Outcome<Reply: Owned> =
   // The pipeline stopped, or its batch was cut, before it was sent.
   | unsent
   // The pipeline stopped, or its batch was cut, after it was sent and before its whole answer came.
+  // Or it was skipped on this connection, but had been sent on an earlier one.
   | may_have_run
 
 // Prints just the case's name, since a reply may hold what a log mustn't.

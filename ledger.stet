@@ -11,12 +11,17 @@ import ./ticket_set { TicketSet }
 // Names a batch by the ticket of its first command.
 internal type Batch = distinct Int
 
+pub type Tries = Int where it >= 1
+
 internal data OpenCommand<Command: Owned> {
   command: Command,
   batch: Batch,
   is_sync_point: Bool,
   changes_mode: Bool,
+  tries_left: Int where it >= 0,
+  // Whether it has been sent on this connection.
   is_sent: Bool = false,
+  was_sent_earlier: Bool = false,
 }
 
 internal type Ledger<Command: Owned, Reply: Owned> {
@@ -73,11 +78,14 @@ internal fn Ledger.add(
   batch: Batch,
   is_sync_point: Bool = false,
   changes_mode: Bool = false,
+  tries: Tries = 1,
 ) -> Ticket {
   ticket = Ticket(@issued)
   @issued += 1
-  @added = proof_only(@added + [OpenCommand { command, batch, is_sync_point, changes_mode }])
-  @open[ticket] = OpenCommand { command, batch, is_sync_point, changes_mode }
+  @added = proof_only(
+    @added + [OpenCommand { command, batch, is_sync_point, changes_mode, tries_left: tries }]
+  )
+  @open[ticket] = OpenCommand { command, batch, is_sync_point, changes_mode, tries_left: tries }
   if changes_mode { @mode_changes.add(ticket) }
   ticket
 }
@@ -100,6 +108,7 @@ internal fn Ledger.hand_out<Command: Owned + Copy, Reply: Owned>(
 
   edit entry = try @open.get(ticket)
   entry.is_sent = true
+  entry.tries_left -= 1
   @sent = proof_only(@sent + [ticket])
   entry.command
 }
@@ -122,7 +131,18 @@ internal fn Ledger.finish(edit self, ticket: Ticket, take outcome: Outcome<Reply
   proved require outcome.is_true_to(@sent.has(ticket)) or not @open.has(ticket)
 
   entry = @open.swap_remove(ticket) else return
-  @events.push_back(:finished(Finished { ticket, command: take entry.command, outcome }))
+  told = if entry.was_sent_earlier { after_earlier_try(outcome) } else { outcome }
+  @events.push_back(:finished(Finished { ticket, command: take entry.command, outcome: told }))
+}
+
+// A command that was sent on an earlier connection may have run there, whatever happened on this
+// one.
+fn after_earlier_try<Reply: Owned>(take outcome: Outcome<Reply>) -> Outcome<Reply> {
+  match outcome {
+    :withdrawn => :abandoned
+    :unsent | :skipped => :may_have_run
+    :answered(_) | :failed(_) | :unconfirmed | :abandoned | :may_have_run => outcome
+  }
 }
 
 // Gives a command an outcome that says whether it was sent, unless it already has one.
@@ -148,6 +168,14 @@ internal fn Ledger.cut_off_all(edit self) {
     invariant every later in at..tickets.size { @open.has(tickets[later]) }
 
     @cut_off(ticket)
+  }
+}
+
+// Keeps the open commands for a new connection, on which none of them has been sent.
+internal fn Ledger.carry_over(edit self) {
+  for _, edit entry in @open {
+    if entry.is_sent { entry.was_sent_earlier = true }
+    entry.is_sent = false
   }
 }
 

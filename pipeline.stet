@@ -11,12 +11,13 @@ part terms
 must only panic explicitly
 
 import ./events
-import ./ledger { Batch, Ledger }
+import ./ledger as ledgers { Batch, Ledger }
 import ./shape as shapes { Fit, Progress }
 
 pub type Shape<Kind: Owned> = shapes.Shape<Kind>
 pub type ReplyCount = shapes.ReplyCount
 pub type AfterError = shapes.AfterError
+pub type Tries = ledgers.Tries
 pub type Ticket = events.Ticket
 pub type Outgoing<Command: Owned> = events.Outgoing<Command>
 pub type Event<Command: Owned, Reply: Owned> = events.Event<Command, Reply>
@@ -64,6 +65,9 @@ pub type Pipeline<Command: Owned, Kind: Owned, Reply: Owned> {
   // The last batch in which a command had a reply or was `unconfirmed`. Those before it have left
   // the line.
   begun: Batch? = none,
+  // The batches of the commands that were abandoned while they waited to be sent again, since the
+  // last suspension. Their entries may be dropped before the next one, which has to cut them.
+  abandoned: Set<Batch> = Set(),
   pub readonly is_suspended: Bool = false,
   pub readonly is_stopped: Bool = false,
 }
@@ -164,12 +168,16 @@ pub fn Pipeline.new(take unsolicited: List<Kind> = []) -> Pipeline<Command, Kind
 // Puts a command in line. Its outcome comes right away if the pipeline has stopped or its batch
 // has been cut (`unsent`), or if its batch has already failed (`skipped`). A synchronization point
 // ends a batch, and is never skipped.
+//
+// `tries` is how many times it may be sent. More than 1 lets `suspend` keep it after it's sent, and
+// so says that it's safe to run again, even after commands that followed it.
 pub fn Pipeline.submit(
   edit self,
   take command: Command,
   take shape: Shape<Kind>,
   travel: Travel = :pipelined,
   is_sync_point: Bool = false,
+  tries: Tries = 1,
 ) -> ignorable Ticket {
   spec is_skipped = old @is_skipping and not is_sync_point
   claim Int(result) == old @ledger.issued and @ledger.issued == old @ledger.issued + 1
@@ -211,7 +219,8 @@ pub fn Pipeline.submit(
       },
   )
 
-  ticket = @ledger.add(command, @batch, is_sync_point, changes_mode: travel != :pipelined)
+  ticket =
+    @ledger.add(command, @batch, is_sync_point, changes_mode: travel != :pipelined, tries: tries)
   if @is_stopped or @is_cutting {
     @ledger.finish(ticket, :unsent)
   } else if @is_skipping and not is_sync_point {
@@ -441,11 +450,13 @@ pub fn Pipeline.receive<Command: Owned, Kind: Owned + Equal, Reply: Owned>(
   @pass_silent_commands()
 }
 
-// Gives a command its outcome now: `withdrawn` if it hasn't been sent, and otherwise `abandoned`.
+// Gives a command its outcome now: `withdrawn` if it has never been sent, and otherwise
+// `abandoned`.
 //
-// It's refused for a mode-changing command that has been sent, since only its answer says what mode
-// the server is in. It's also refused for a synchronization point that hasn't, since dropping
-// that would join two batches, unless it's the only command that was submitted to its batch.
+// It's refused for a mode-changing command that has been sent on this connection, since only its
+// answer says what mode the server is in. It's also refused for a synchronization point that
+// hasn't, since dropping that would join two batches, unless it's the only command that was
+// submitted to its batch.
 pub fn Pipeline.cancel(edit self, ticket: Ticket) -> Cancellation {
   // Nothing moves in line, and no other command is touched.
   claim identical(self, Pipeline { ..old self, ledger: @ledger })
@@ -480,6 +491,7 @@ pub fn Pipeline.cancel(edit self, ticket: Ticket) -> Cancellation {
   is_sent = open.is_sent
   ends_others = open.is_sync_point and open.batch != Batch(Int(ticket))
   if (open.changes_mode and is_sent) or (ends_others and not is_sent) { return :refused }
+  if open.was_sent_earlier and not is_sent { @abandoned.add(open.batch) }
   @ledger.finish(ticket, if is_sent { :abandoned } else { :withdrawn })
   :canceled
 }
@@ -524,6 +536,7 @@ pub fn Pipeline.disconnect(edit self) {
   @is_suspended = false
   @is_skipping = false
   @is_cutting = false
+  @abandoned.clear()
   @waiting.clear()
   @in_flight.clear()
   @ledger.cut_off_all()
@@ -549,6 +562,7 @@ pub fn Pipeline.suspend(edit self) {
   @is_suspended = true
   @is_skipping = false
   if cut.has(@batch) { @is_cutting = true }
+  @abandoned.clear()
   while @in_flight.pop_back() is some(entry) {
     decreases @in_flight.size
 
@@ -560,6 +574,7 @@ pub fn Pipeline.suspend(edit self) {
   }
 
   @waiting.retain(entry => @ledger.open.has(entry.ticket))
+  @ledger.carry_over()
 }
 
 // Lets a suspended pipeline send again, once the new connection's handshake is done. It does
@@ -574,11 +589,16 @@ fn Pipeline.may_send(self, entry: Entry<Kind>) -> Bool {
   not @ledger.is_held(entry.ticket) and (entry.travel != :alone or @in_flight.is_empty())
 }
 
-// The batches in which a command has had a reply, or has been sent.
+// The batches in which a command has had a reply, has an outcome other than `withdrawn`, or has no
+// try left.
 fn Pipeline.batches_to_cut(self) -> Set<Batch> {
-  var cut = Set<Batch>()
+  var cut = copy @abandoned
   if @begun is some(batch) { cut.add(batch) }
-  for entry in @in_flight { cut.add(entry.batch) }
+  for entry in @in_flight {
+    can_go_again = @ledger.open.get(entry.ticket) is some(open) and open.tries_left > 0
+    if not can_go_again { cut.add(entry.batch) }
+  }
+
   cut
 }
 

@@ -1,10 +1,10 @@
 // Claims about a pipeline's whole life. Nothing imports this file.
 
 import ./ledger { Ledger }
-import ./pipeline { Pipeline, Shape, Ticket, Travel }
+import ./pipeline { Pipeline, Shape, Ticket, Travel, Tries }
 
 pub type Call =
-  | submit(Int, Shape<Int>, Travel, Bool)
+  | submit(Int, Shape<Int>, Travel, Bool, Tries)
   | next_to_send
   | receive(Int, Int)
   | cancel(Ticket)
@@ -26,8 +26,8 @@ pub fn make_calls(unsolicited: [Int], calls: [Call]) {
     invariant line.is_settled()
 
     match call {
-      :submit(command, shape, travel, is_sync_point) =>
-        line.submit(command, shape, travel, is_sync_point)
+      :submit(command, shape, travel, is_sync_point, tries) =>
+        line.submit(command, shape, travel, is_sync_point, tries)
       :next_to_send => _ = line.next_to_send()
       :receive(kind, reply) => receive(edit line, kind, reply)
       :cancel(ticket) => _ = line.cancel(ticket)

@@ -5,7 +5,8 @@ import random
 import ./helpers { Kind, batched, rows, silent, simple, sync }
 
 type Verb = simple | rows | batched | sync | query | silent
-data Order { verb: Verb, travel: Travel, is_sync_point: Bool }
+type FewTries = Int where 1 <= it <= 4
+data Order { verb: Verb, travel: Travel, is_sync_point: Bool, tries: FewTries }
 
 fn shape_of(verb: Verb) -> Shape<Kind> {
   match verb {
@@ -37,7 +38,8 @@ table effect(verb: Verb, kind: Kind, is_begun: Bool, is_sync_point: Bool) -> Eff
 data Record {
   order: Order,
   batch: Int,
-  is_sent: Bool = false,
+  // The connections that it was sent on.
+  sent_on: List<Int> = [],
   // The server owes it an answer.
   is_due: Bool = false,
   has_outcome: Bool = false,
@@ -51,12 +53,16 @@ data Model {
   events: List<Event<Int, Int>> = [],
   // Counts the synchronization points and the reconnections.
   batch: Int = 0,
+  // Counts the suspensions.
+  connection: Int = 0,
   // The command whose error last failed a batch on this connection.
   batch_failed_at: Int? = none,
   cut_batches: Set<Int> = Set(),
   is_suspended: Bool = false,
   is_stopped: Bool = false,
 }
+
+fn Model.is_sent(self, record: Record) -> Bool { record.sent_on.has(@connection) }
 
 fn Model.finish(edit self, at: Int, outcome: Outcome<Int>) {
   if @records[at].has_outcome { return }
@@ -76,11 +82,12 @@ fn Model.oldest_due(self) -> Int? { @records.find_where(record => record.is_due)
 fn Model.tidy(edit self) {
   for at in 0..@records.size {
     if @is_stopped or @cut_batches.has(@records[at].batch) {
-      @settle(at, if @records[at].is_sent { :may_have_run } else { :unsent })
+      @settle(at, if @records[at].sent_on.is_empty() { :unsent } else { :may_have_run })
     } else if @batch_failed_at is some(failed)
         and failed < at
         and @records[failed + 1..at + 1].all(record => not record.order.is_sync_point) {
-      @settle(at, :skipped)
+      was_sent_earlier = @records[at].sent_on.any(connection => connection < @connection)
+      @settle(at, if was_sent_earlier { :may_have_run } else { :skipped })
     } else if @oldest_due() == at and @records[at].order.verb == :silent {
       @settle(at, :unconfirmed)
     }
@@ -89,10 +96,10 @@ fn Model.tidy(edit self) {
 
 fn Model.send(edit self) -> Int? {
   if @is_suspended { return none }
-  at = try @records.find_where(record => not record.is_sent and not record.has_outcome)
+  at = try @records.find_where(record => not @is_sent(record) and not record.has_outcome)
   is_held = @records[..at].any(record => changes_mode(record) and not record.is_reported)
   if is_held or (@records[at].order.travel == :alone and @oldest_due() is not none) { return none }
-  @records[at].is_sent = true
+  @records[at].sent_on.push(@connection)
   @records[at].is_due = true
   at
 }
@@ -126,14 +133,14 @@ fn Model.receive(edit self, kind: Kind, reply: Int) {
 fn Model.cancel(edit self, at: Int) -> Cancellation {
   record = @records.get(at) else return :already_finished
   if record.has_outcome { return :already_finished }
-  is_refused = if record.is_sent {
+  is_refused = if @is_sent(record) {
     changes_mode(record)
   } else {
     record.order.is_sync_point and @records.count(other => other.batch == record.batch) > 1
   }
 
   if is_refused { return :refused }
-  @finish(at, if record.is_sent { :abandoned } else { :withdrawn })
+  @finish(at, if record.sent_on.is_empty() { :withdrawn } else { :abandoned })
   :canceled
 }
 
@@ -147,14 +154,16 @@ fn Model.disconnect(edit self) {
 fn can_be_carried(record: Record) -> Bool {
   record.replies.is_empty()
     and (not record.has_outcome or record.is_withdrawn)
-    and not record.is_sent
+    and record.sent_on.size < record.order.tries
 }
 
 fn Model.suspend(edit self) {
   if @is_stopped or @is_suspended { return }
   @is_suspended = true
   @batch_failed_at = none
-  for record in @records {
+  @connection += 1
+  for edit record in @records {
+    record.is_due = false
     if not can_be_carried(record) { @cut_batches.add(record.batch) }
   }
 
@@ -190,7 +199,7 @@ fn take_step(edit line: Line, edit model: Model, step: Step, reply: Int) {
     :submit(order) => {
       model.records.push(Record { order, batch: model.batch })
       if order.is_sync_point { model.batch += 1 }
-      expect line.submit(next, shape_of(order.verb), order.travel, order.is_sync_point)
+      expect line.submit(next, shape_of(order.verb), order.travel, order.is_sync_point, order.tries)
         == Ticket(next)
     }
     :send => expect line.next_to_send().map(outgoing => (Int(outgoing.ticket), outgoing.command))
@@ -254,6 +263,7 @@ fn busy_step(edit rng: random.Rng) -> Step {
         else => :pipelined
       },
       is_sync_point: rng.below(4) == 0,
+      tries: 1 + rng.below(4),
     })
     40..=89 => :send
     90..=134 => :fitting_reply(u8(rng.below(256)))
