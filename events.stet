@@ -70,6 +70,9 @@ pub spec fn Outcome.is_true_to(self, was_sent: Bool) -> Bool {
   }
 }
 
+// Whether an outcome tells the user that its command didn't run.
+pub spec fn Outcome.denies_running(self) -> Bool { self is :unsent | :withdrawn | :skipped }
+
 // The command that an event gives a reply to.
 pub spec fn Event.recipient(self) -> Ticket? {
   match self {
@@ -88,7 +91,7 @@ pub spec fn Event.is_outcome_of(self, ticket: Ticket) -> Bool {
   self is :finished(finished) and finished.ticket == ticket
 }
 
-// Whether an event is an outcome that says that the pipeline stopped.
+// Whether an event is an outcome of the two that a disconnection gives.
 pub spec fn Event.is_cut_off(self) -> Bool {
   self is :finished(finished) and finished.outcome is :unsent | :may_have_run
 }

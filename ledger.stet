@@ -34,8 +34,12 @@ internal type Ledger<Command: Owned, Reply: Owned> {
   mode_changes: TicketSet = TicketSet.new(),
   // Every command as it was when it was added, in the order of their tickets.
   pub readonly added: ProofOnly<List<OpenCommand<Command>>> = proof_only([]),
-  // The ticket of each command that has been handed out for sending.
+  // A command's ticket for each time that it has been handed out for sending.
   pub readonly sent: ProofOnly<List<Ticket>> = proof_only([]),
+  // Those since the last `carry_over`.
+  pub readonly sent_here: ProofOnly<List<Ticket>> = proof_only([]),
+  // The tickets of the commands that were sent, and then carried over with no outcome.
+  pub readonly sent_earlier: ProofOnly<List<Ticket>> = proof_only([]),
   // The ticket of each outcome that the user has taken.
   pub readonly reported: ProofOnly<List<Ticket>> = proof_only([]),
 }
@@ -48,15 +52,37 @@ internal type Ledger<Command: Owned, Reply: Owned> {
   }
 
   claim every ticket in @sent { 0 <= Int(ticket) < @issued }
-  claim every ticket, entry in @open { entry.is_sent == @sent.has(ticket) }
+  claim every ticket in @sent_here { @sent.has(ticket) }
+  claim every ticket in @sent_earlier { @sent.has(ticket) }
+  claim every ticket, entry in @open {
+    entry.is_sent == @sent_here.has(ticket)
+      and entry.was_sent_earlier == @sent_earlier.has(ticket)
+      and (entry.is_sent or entry.was_sent_earlier) == @sent.has(ticket)
+  }
+
   claim every event in @events {
     if event is :finished(finished) { finished.outcome.is_true_to(@sent.has(finished.ticket)) }
+  }
+
+  // A command that may have run on an earlier connection is never said not to have run.
+  claim every event in @events {
+    if event is :finished(finished) and finished.outcome.denies_running() {
+      not @sent_earlier.has(finished.ticket)
+    }
+  }
+
+  // No command is sent more times than its tries, and one that's waiting has a try left.
+  claim every ticket: Ticket { @sent.count_of(ticket) <= @tries(ticket) }
+  claim every ticket, entry in @open {
+    entry.tries_left == @tries(ticket) - @sent.count_of(ticket)
+      and (entry.is_sent or entry.tries_left > 0)
   }
 
   // A ticket always stays with its own command.
   claim @added.size == @issued
   claim every ticket, entry in @open {
     @is_ticket_of(ticket, entry.command)
+      and entry.batch == @batch_of(ticket)
       and entry.is_sync_point == @is_sync_point(ticket)
       and entry.changes_mode == @changes_mode(ticket)
   }
@@ -104,12 +130,14 @@ internal fn Ledger.hand_out<Command: Owned + Copy, Reply: Owned>(
   edit self,
   ticket: Ticket,
 ) -> Command? {
+  proved require not @sent_here.has(ticket)
   claim if result is some(command) { @is_ticket_of(ticket, command) }
 
   edit entry = try @open.get(ticket)
   entry.is_sent = true
   entry.tries_left -= 1
   @sent = proof_only(@sent + [ticket])
+  @sent_here = proof_only(@sent_here + [ticket])
   entry.command
 }
 
@@ -128,7 +156,7 @@ internal fn Ledger.add_unexpected(edit self, take reply: Reply) {
 
 // Gives a command its outcome, unless it already has one.
 internal fn Ledger.finish(edit self, ticket: Ticket, take outcome: Outcome<Reply>) {
-  proved require outcome.is_true_to(@sent.has(ticket)) or not @open.has(ticket)
+  proved require outcome.is_true_to(@sent_here.has(ticket)) or not @open.has(ticket)
 
   entry = @open.swap_remove(ticket) else return
   told = if entry.was_sent_earlier { after_earlier_try(outcome) } else { outcome }
@@ -155,8 +183,7 @@ internal fn Ledger.cut_off(edit self, ticket: Ticket) {
 internal fn Ledger.cut_off_all(edit self) {
   claim never panics
   claim @cuts_off(old self)
-  claim @issued == old @issued and @sent == old @sent and @reported == old @reported
-  claim identical(@added, old @added)
+  claim @has_history_of(old self)
 
   tickets = @open.keys().sorted()
   for at, ticket in tickets {
@@ -173,6 +200,23 @@ internal fn Ledger.cut_off_all(edit self) {
 
 // Keeps the open commands for a new connection, on which none of them has been sent.
 internal fn Ledger.carry_over(edit self) {
+  proved require every _, entry in @open { entry.tries_left > 0 }
+  claim identical(self, Ledger {
+    ..old self,
+    open: @open,
+    sent_here: @sent_here,
+    sent_earlier: @sent_earlier,
+  })
+
+  claim every ticket: Ticket { @open.has(ticket) == old @open.has(ticket) }
+  claim @sent_here.is_empty()
+  claim every ticket: Ticket {
+    @sent_earlier.has(ticket)
+      == (old @sent_earlier.has(ticket) or (@open.has(ticket) and @sent.has(ticket)))
+  }
+
+  @sent_earlier = proof_only(@sent_earlier + @sent_here.filter(ticket => @open.has(ticket)))
+  @sent_here = proof_only([])
   for _, edit entry in @open {
     if entry.is_sent { entry.was_sent_earlier = true }
     entry.is_sent = false
@@ -206,6 +250,16 @@ internal spec fn Ledger.cuts_off(self, earlier: Ledger<Command, Reply>) -> Bool 
   @open.is_empty() and @only_adds(earlier, event => event.is_cut_off())
 }
 
+// Whether nothing has been added, sent, carried over or reported since an earlier ledger.
+internal spec fn Ledger.has_history_of(self, earlier: Ledger<Command, Reply>) -> Bool {
+  @issued == earlier.issued
+    and identical(@added, earlier.added)
+    and @sent == earlier.sent
+    and @sent_here == earlier.sent_here
+    and @sent_earlier == earlier.sent_earlier
+    and @reported == earlier.reported
+}
+
 // Whether this is the command that was given this ticket.
 internal spec fn Ledger.is_ticket_of(self, ticket: Ticket, command: Command) -> Bool {
   0 <= Int(ticket) < @added.size and identical(@added[Int(ticket)].command, command)
@@ -219,4 +273,14 @@ internal spec fn Ledger.is_sync_point(self, ticket: Ticket) -> Bool {
 // Whether this ticket's command was added as one that changes the mode.
 internal spec fn Ledger.changes_mode(self, ticket: Ticket) -> Bool {
   @added.get(Int(ticket)) is some(entry) and entry.changes_mode
+}
+
+// The batch that this ticket's command was added to.
+internal spec fn Ledger.batch_of(self, ticket: Ticket) -> Batch {
+  @added.get(Int(ticket))?.batch else Batch(-1)
+}
+
+// The tries that this ticket's command was added with.
+internal spec fn Ledger.tries(self, ticket: Ticket) -> Int {
+  @added.get(Int(ticket))?.tries_left else 0
 }

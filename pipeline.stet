@@ -87,22 +87,33 @@ pub type Pipeline<Command: Owned, Kind: Owned, Reply: Owned> {
 
   // The line is in the order of submission, and what has been sent is ahead of what hasn't.
   claim is_in_order(@in_flight.items()) and is_in_order(@waiting.items())
-  claim every entry in @in_flight { @sent().has(entry.ticket) }
+  claim every entry in @in_flight { @sent_here().has(entry.ticket) }
   claim every entry in @waiting {
-    Int(entry.ticket) < @ledger.issued and every ticket in @sent() { ticket < entry.ticket }
+    Int(entry.ticket) < @ledger.issued and every ticket in @sent_here() { ticket < entry.ticket }
   }
 
-  claim every pub method except [next_to_send, receive, disconnect, reconnect] {
+  claim every entry in @in_flight { @is_as_submitted(entry) }
+  claim every entry in @waiting { @is_as_submitted(entry) }
+
+  // Only the first command in flight is partway through its answer, so a carried one starts afresh.
+  claim every entry in @waiting { entry.progress == Progress {} }
+  claim every at, entry in @in_flight.items() {
+    entry.progress == Progress {} or (at == 0 and @begun == entry.batch)
+  }
+
+  claim every pub method except [next_to_send, receive, disconnect, reconnect, suspend] {
     identical(@in_flight, old @in_flight)
   }
 
   // Commands that are waiting only leave from the front, and the rest stay as they were submitted.
-  claim every pub method except [submit] { ends_with(old @waiting.items(), @waiting.items()) }
+  claim every pub method except [submit, suspend] {
+    ends_with(old @waiting.items(), @waiting.items())
+  }
 
-  // Two batches are never joined, since a synchronization point can't lose its turn to be sent.
+  // Two batches are never joined, since a synchronization point can't lose its turn to be sent
+  // unless it's the whole of its batch.
   claim every entry in @waiting {
-    entry.is_sync_point == @ledger.is_sync_point(entry.ticket)
-      and (@is_open(entry.ticket) or not entry.is_sync_point)
+    @is_open(entry.ticket) or not entry.is_sync_point or @starts_batch(entry.ticket)
   }
 
   // Only `cancel` ends a command that's still in line.
@@ -128,10 +139,6 @@ pub type Pipeline<Command: Owned, Kind: Owned, Reply: Owned> {
     }
   }
 
-  claim every entry in @waiting {
-    @ledger.changes_mode(entry.ticket) == (entry.travel != :pipelined)
-  }
-
   // The user is never left waiting for a reply to a command that gets none. Helpers break this
   // partway through a call, so it's claimed of `new` and of the public methods.
   claim every pub method {
@@ -141,11 +148,22 @@ pub type Pipeline<Command: Owned, Kind: Owned, Reply: Owned> {
   // While a failed batch is still being submitted, all that was in line has been skipped.
   claim if @is_skipping { @line().is_empty() and not @is_stopped }
 
-  // No other call stops or starts a pipeline, or fails or ends a batch.
+  claim if @is_suspended { @in_flight.is_empty() and not @is_stopped }
+  claim not (@is_cutting and @is_stopped)
+
+  // No other call stops, suspends or starts a pipeline, or fails, cuts or ends a batch.
   claim every pub method except [receive, disconnect, reconnect] { @is_stopped == old @is_stopped }
-  claim every pub method except [submit, receive, disconnect, reconnect] {
+  claim every pub method except [submit, receive, disconnect, reconnect, suspend] {
     @is_skipping == old @is_skipping
   }
+
+  claim every pub method except [suspend, resume, disconnect, reconnect] {
+    @is_suspended == old @is_suspended
+  }
+  claim every pub method except [submit, receive, disconnect, reconnect, suspend] {
+    @is_cutting == old @is_cutting
+  }
+  claim every pub method except [submit, reconnect] { @batch == old @batch }
 
   // No ticket is used twice, and only `next_to_send` sends.
   claim every pub method except [submit] {
@@ -153,6 +171,8 @@ pub type Pipeline<Command: Owned, Kind: Owned, Reply: Owned> {
   }
 
   claim every pub method except [next_to_send] { @sent() == (old self).sent() }
+  claim every pub method except [next_to_send, suspend] { @sent_here() == (old self).sent_here() }
+  claim every pub method except [suspend] { @sent_earlier() == (old self).sent_earlier() }
 
   claim every pub method { identical(@unsolicited, old @unsolicited) }
 
@@ -180,12 +200,16 @@ pub fn Pipeline.submit(
   tries: Tries = 1,
 ) -> ignorable Ticket {
   spec is_skipped = old @is_skipping and not is_sync_point
+  spec is_unsent = old @is_stopped or old @is_cutting
   claim Int(result) == old @ledger.issued and @ledger.issued == old @ledger.issued + 1
   claim @is_ticket_of(result, old command)
   claim @ledger.changes_mode(result) == (travel != :pipelined)
+  claim @ledger.tries(result) == tries and @ledger.is_sync_point(result) == is_sync_point
+  claim @ledger.batch_of(result) == old @batch
+  claim @batch == if is_sync_point { Batch(@ledger.issued) } else { old @batch }
   claim identical(@ledger.added[..Int(result)], old @ledger.added)
-  claim @is_open(result) == not (@is_stopped or is_skipped)
-  claim @is_skipping == is_skipped
+  claim @is_open(result) == not (is_unsent or is_skipped)
+  claim @is_skipping == is_skipped and @is_cutting == (old @is_cutting and not is_sync_point)
 
   // Its answer starts at the first stage, with no error.
   spec progress = Progress { stage: 0, has_failed: false }
@@ -215,7 +239,7 @@ pub fn Pipeline.submit(
       + if @is_open(result) {
         []
       } else {
-        [ending(result, old command, if @is_stopped { :unsent } else { :skipped })]
+        [ending(result, old command, if is_unsent { :unsent } else { :skipped })]
       },
   )
 
@@ -226,12 +250,12 @@ pub fn Pipeline.submit(
   } else if @is_skipping and not is_sync_point {
     @ledger.finish(ticket, :skipped)
   } else {
-    @is_skipping = false
     @waiting.push_back(Entry { ticket, batch: @batch, shape, travel, is_sync_point })
   }
 
   if is_sync_point {
     @batch = Batch(@ledger.issued)
+    @is_skipping = false
     @is_cutting = false
   }
 
@@ -250,8 +274,17 @@ pub fn Pipeline.next_to_send<Command: Owned + Copy, Kind: Owned, Reply: Owned>(
       (old self).sent()
     }
 
-  // The oldest command that wasn't withdrawn goes out, unless a mode change is in the way.
+  claim @sent_here()
+    == if result is some(outgoing) {
+      (old self).sent_here() + [outgoing.ticket]
+    } else {
+      (old self).sent_here()
+    }
+
+  // The oldest command that wasn't canceled goes out, unless the pipeline is suspended or a mode
+  // change is in the way.
   claim if (old self).next_in_line() is some(entry)
+      and not @is_suspended
       and not old @ledger.is_held(entry.ticket)
       and (entry.travel != :alone or old @in_flight.is_empty()) {
     result is some(outgoing) and outgoing.ticket == entry.ticket
@@ -277,16 +310,18 @@ pub fn Pipeline.next_to_send<Command: Owned + Copy, Kind: Owned, Reply: Owned>(
     },
   )
 
-  // Commands go out in order, each at most once, and never after their outcome.
+  // On a connection, commands go out in order, each at most once, and never after their outcome.
   claim if result is some(outgoing) {
     (old self).is_open(outgoing.ticket)
-      and every ticket in (old self).sent() { ticket < outgoing.ticket }
+      and every ticket in (old self).sent_here() { ticket < outgoing.ticket }
   }
+
+  claim if result is some(outgoing) { (old self).has_try_left(outgoing.ticket) }
 
   claim if result is some(outgoing) { @is_ticket_of(outgoing.ticket, outgoing.command) }
 
   // With nothing to send, no event to take and no answer due, every outcome has been taken.
-  claim if result is none and @events().is_empty() and @in_flight.is_empty() {
+  claim if result is none and @events().is_empty() and @in_flight.is_empty() and not @is_suspended {
     every ticket: Ticket {
       if 0 <= Int(ticket) < @ledger.issued { @reported().has(ticket) }
     }
@@ -300,6 +335,11 @@ pub fn Pipeline.next_to_send<Command: Owned + Copy, Kind: Owned, Reply: Owned>(
   if not @may_send(try @waiting.first()) { return none }
 
   // A mode change that was still in flight would have had no outcome taken, and so held this back.
+  prove every ahead in @in_flight { ahead.ticket < @waiting.items()[0].ticket }
+  prove every ahead in @in_flight {
+    not @is_open(ahead.ticket) or not @reported().has(ahead.ticket)
+  }
+
   prove every ahead in @in_flight { ahead.travel == :pipelined }
 
   entry = try @waiting.pop_front()
@@ -317,11 +357,16 @@ pub fn Pipeline.receive<Command: Owned, Kind: Owned + Equal, Reply: Owned>(
   kind: Kind,
   take reply: Reply,
 ) {
-  claim if old @is_stopped { identical(self, old self) }
-  claim @is_stopped == (old @is_stopped or not ((old self).expects(kind) or @unsolicited.has(kind)))
+  claim if old @is_stopped or old @is_suspended { identical(self, old self) }
+  claim @is_stopped
+    == (old @is_stopped
+      or not (old @is_suspended or (old self).expects(kind) or @unsolicited.has(kind)))
 
   // An unsolicited message is passed on, and changes nothing else.
-  claim if not old @is_stopped and not (old self).expects(kind) and @unsolicited.has(kind) {
+  claim if not old @is_stopped
+      and not old @is_suspended
+      and not (old self).expects(kind)
+      and @unsolicited.has(kind) {
     identical(self, Pipeline { ..old self, ledger: @ledger })
       and identical(@ledger.open, old @ledger.open)
       and identical(@events(), (old self).events() + [:unsolicited(old reply)])
@@ -356,7 +401,8 @@ pub fn Pipeline.receive<Command: Owned, Kind: Owned + Equal, Reply: Owned>(
     later <= @events().size
       and identical(@events()[..later], (old self).events() + delivered)
       and every at in later..@events().size {
-        @events()[at].is_unconfirmed() or @events()[at].skipped() is not none
+        @events()[at].is_unconfirmed()
+          or passed_over(@events()[at], (old self).sent_earlier()) is not none
       }
   }
 
@@ -389,11 +435,14 @@ pub fn Pipeline.receive<Command: Owned, Kind: Owned + Equal, Reply: Owned>(
     )
   }
 
-  claim @ledger.only_adds(old @ledger, event => if event.skipped() is some(ticket) {
-    fails_batch and has_ticket(batch, ticket)
-  } else {
-    true
-  })
+  claim @ledger.only_adds(
+    old @ledger,
+    event => if passed_over(event, (old self).sent_earlier()) is some(ticket) {
+      (fails_batch and has_ticket(batch, ticket)) or (@is_stopped and event.is_cut_off())
+    } else {
+      true
+    },
+  )
 
   claim @ledger.only_adds(
     old @ledger,
@@ -402,6 +451,8 @@ pub fn Pipeline.receive<Command: Owned, Kind: Owned + Equal, Reply: Owned>(
 
   claim @is_skipping
     == if fails_batch { batch.size == rest.size } else { old @is_skipping and not @is_stopped }
+
+  claim @is_cutting == (old @is_cutting and not @is_stopped)
 
   // No reply to a synchronization point skips a command, now or when it's submitted.
   claim if first is some(head) and head.is_sync_point {
@@ -424,7 +475,9 @@ pub fn Pipeline.receive<Command: Owned, Kind: Owned + Equal, Reply: Owned>(
       prove identical(@in_flight.items(), (old @in_flight).items()[1..])
       prove @ledger.only_adds(
         old @ledger,
-        event => event.recipient() == first?.ticket and event.skipped() is none,
+        event => event.recipient() == first?.ticket
+          and event.skipped() is none
+          and not event.is_cut_off(),
       )
       prove identical(@events(), (old self).events() + delivered)
       @skip_batch()
@@ -433,7 +486,9 @@ pub fn Pipeline.receive<Command: Owned, Kind: Owned + Equal, Reply: Owned>(
   }
 
   prove later <= @events().size and identical(@events()[..later], (old self).events() + delivered)
-  prove every at in later..@events().size { @events()[at].skipped() is not none }
+  prove every at in later..@events().size {
+    passed_over(@events()[at], (old self).sent_earlier()) is not none
+  }
 
   prove @ledger.only_adds(
     old @ledger,
@@ -459,7 +514,7 @@ pub fn Pipeline.receive<Command: Owned, Kind: Owned + Equal, Reply: Owned>(
 // submitted to its batch.
 pub fn Pipeline.cancel(edit self, ticket: Ticket) -> Cancellation {
   // Nothing moves in line, and no other command is touched.
-  claim identical(self, Pipeline { ..old self, ledger: @ledger })
+  claim identical(self, Pipeline { ..old self, ledger: @ledger, abandoned: @abandoned })
   claim @ledger.only_adds(
     old @ledger,
     event => event.is_outcome_of(ticket) and event.recipient() is none,
@@ -472,7 +527,11 @@ pub fn Pipeline.cancel(edit self, ticket: Ticket) -> Cancellation {
   claim (result == :refused) == @is_open(ticket)
   claim (result == :refused)
     == (old @ledger.open.get(ticket) is some(was)
-      and if @sent().has(ticket) { @ledger.changes_mode(ticket) } else { was.is_sync_point })
+      and if @sent_here().has(ticket) {
+        @ledger.changes_mode(ticket)
+      } else {
+        was.is_sync_point and not @starts_batch(ticket)
+      })
 
   // The outcome says whether the command was sent, and a cancel that doesn't work changes nothing.
   claim if result == :canceled {
@@ -500,6 +559,7 @@ pub fn Pipeline.cancel(edit self, ticket: Ticket) -> Cancellation {
 pub fn Pipeline.next_event(edit self) -> Event<Command, Reply>? {
   claim if result is some(:finished(finished)) {
     finished.outcome.is_true_to(@sent().has(finished.ticket))
+      and not (finished.outcome.denies_running() and @sent_earlier().has(finished.ticket))
       and @is_ticket_of(finished.ticket, finished.command)
   }
 
@@ -530,7 +590,7 @@ pub fn Pipeline.next_event(edit self) -> Event<Command, Reply>? {
 // Stops the pipeline because its connection is gone. Each command that has no outcome yet ends as
 // `unsent` or `may_have_run`.
 pub fn Pipeline.disconnect(edit self) {
-  claim @is_stopped and @ledger.cuts_off(old @ledger)
+  claim @is_stopped and not @is_suspended and @ledger.cuts_off(old @ledger)
 
   @is_stopped = true
   @is_suspended = false
@@ -557,29 +617,56 @@ pub fn Pipeline.reconnect(edit self) {
 // whole, to wait again with no event, or is cut whole, and ends as at a disconnection. Nothing is
 // sent or received until `resume`. It does nothing if the pipeline has stopped or is suspended.
 pub fn Pipeline.suspend(edit self) {
+  spec does_nothing = old @is_stopped or old @is_suspended
+  claim if does_nothing { identical(self, old self) }
+  claim @is_suspended == not @is_stopped
+
+  // Whether a command is carried depends only on its batch, and that goes for those still to come.
+  claim if not does_nothing {
+    every ticket: Ticket {
+      @is_open(ticket)
+        == ((old self).is_open(ticket) and not (old self).must_cut(@ledger.batch_of(ticket)))
+    }
+  }
+
+  claim if not does_nothing {
+    @is_cutting == (old @is_cutting or (old self).must_cut(@batch)) and not @is_skipping
+  }
+
+  // The carried commands wait in their old order and as they were, and the others are cut off.
+  claim if not does_nothing {
+    identical(@waiting.items(), (old self).line().filter(entry => @is_open(entry.ticket)))
+  }
+
+  claim @ledger.only_adds(old @ledger, event => event.is_cut_off())
+
+  // Whatever was sent and is carried now counts as sent on an earlier connection.
+  claim if not does_nothing {
+    @sent_here().is_empty() and every ticket: Ticket {
+      @sent_earlier().has(ticket)
+        == ((old self).sent_earlier().has(ticket) or (@is_open(ticket) and @sent().has(ticket)))
+    }
+  }
+
   if @is_stopped or @is_suspended { return }
   cut = @batches_to_cut()
   @is_suspended = true
   @is_skipping = false
   if cut.has(@batch) { @is_cutting = true }
   @abandoned.clear()
-  while @in_flight.pop_back() is some(entry) {
-    decreases @in_flight.size
-
-    @waiting.push_front(entry)
-  }
-
-  for entry in @waiting {
-    if cut.has(entry.batch) { @ledger.cut_off(entry.ticket) }
-  }
-
+  move_to_front(edit @in_flight, edit @waiting)
+  cut_batches(@waiting, cut, edit @ledger)
   @waiting.retain(entry => @ledger.open.has(entry.ticket))
   @ledger.carry_over()
 }
 
 // Lets a suspended pipeline send again, once the new connection's handshake is done. It does
 // nothing to any other.
-pub fn Pipeline.resume(edit self) { @is_suspended = false }
+pub fn Pipeline.resume(edit self) {
+  claim identical(self, Pipeline { ..old self, is_suspended: false })
+
+  @is_suspended = false
+}
 
 // The number of commands that were sent and are still in line. That includes abandoned ones, and
 // silent ones that are behind another.
@@ -592,6 +679,8 @@ fn Pipeline.may_send(self, entry: Entry<Kind>) -> Bool {
 // The batches in which a command has had a reply, has an outcome other than `withdrawn`, or has no
 // try left.
 fn Pipeline.batches_to_cut(self) -> Set<Batch> {
+  claim every batch: Batch { result.has(batch) == @must_cut(batch) }
+
   var cut = copy @abandoned
   if @begun is some(batch) { cut.add(batch) }
   for entry in @in_flight {
@@ -600,6 +689,33 @@ fn Pipeline.batches_to_cut(self) -> Set<Batch> {
   }
 
   cut
+}
+
+fn move_to_front<Kind: Owned>(edit from: Deque<Entry<Kind>>, edit to: Deque<Entry<Kind>>) {
+  claim from.is_empty() and identical(to.items(), (old from).items() + (old to).items())
+
+  while from.pop_back() is some(entry) {
+    invariant identical(from.items() + to.items(), (old from).items() + (old to).items())
+    decreases from.size
+
+    to.push_front(entry)
+  }
+}
+
+// Cuts off each of these entries that's in one of these batches, oldest first.
+fn cut_batches<Command: Owned, Kind: Owned, Reply: Owned>(
+  entries: Deque<Entry<Kind>>,
+  batches: Set<Batch>,
+  edit ledger: Ledger<Command, Reply>,
+) {
+  proved require every entry in entries { entry.batch == ledger.batch_of(entry.ticket) }
+  claim cuts(old ledger, ledger, entries.items(), batches)
+
+  for at in 0..entries.size {
+    invariant cuts(old ledger, ledger, entries.items()[..at], batches)
+
+    if batches.has(entries[at].batch) { ledger.cut_off(entries[at].ticket) }
+  }
 }
 
 fn Pipeline.drop_withdrawn(edit self) {
@@ -637,7 +753,13 @@ fn Pipeline.pass_silent_commands(edit self) {
 
   claim @spares_line(old self)
 
-  claim identical(self, Pipeline { ..old self, in_flight: @in_flight, ledger: @ledger })
+  claim identical(self, Pipeline {
+    ..old self,
+    in_flight: @in_flight,
+    ledger: @ledger,
+    begun: @begun,
+  })
+
   claim @ledger.only_adds(old @ledger, event => ends_silent(event, old @in_flight.items()))
 
   while @in_flight.first() is some(head) and head.shape.is_silent() {

@@ -18,6 +18,12 @@ pub spec fn Pipeline.is_ticket_of(self, ticket: Ticket, command: Command) -> Boo
 // The tickets that `next_to_send` has returned so far.
 pub spec fn Pipeline.sent(self) -> [Ticket] { @ledger.sent }
 
+// Those that it has returned since the pipeline was last suspended.
+pub spec fn Pipeline.sent_here(self) -> [Ticket] { @ledger.sent_here }
+
+// The tickets of the commands that were sent, and then carried to another connection.
+pub spec fn Pipeline.sent_earlier(self) -> [Ticket] { @ledger.sent_earlier }
+
 // The tickets of the outcomes that `next_event` has returned so far.
 pub spec fn Pipeline.reported(self) -> [Ticket] { @ledger.reported }
 
@@ -27,9 +33,38 @@ pub spec fn Pipeline.is_open(self, ticket: Ticket) -> Bool { @ledger.open.has(ti
 // The events that haven't been taken yet, oldest first.
 spec fn Pipeline.events(self) -> [Event<Command, Reply>] { @ledger.events.items() }
 
-// Whether it's running, with nothing in line and no failed batch.
+// Whether it's running, with nothing in line and a new batch.
 spec fn Pipeline.is_fresh(self) -> Bool {
-  @line().is_empty() and @ledger.open.is_empty() and not @is_skipping and not @is_stopped
+  @line().is_empty()
+    and @ledger.open.is_empty()
+    and not @is_skipping
+    and not @is_stopped
+    and not @is_cutting
+    and not @is_suspended
+    and Int(@batch) == @ledger.issued
+}
+
+// Whether an entry says what its command was submitted with.
+spec fn Pipeline.is_as_submitted(self, entry: Entry<Kind>) -> Bool {
+  entry.batch == @ledger.batch_of(entry.ticket)
+    and entry.is_sync_point == @ledger.is_sync_point(entry.ticket)
+    and (entry.travel != :pipelined) == @ledger.changes_mode(entry.ticket)
+}
+
+// Whether a command is the first that was submitted to its batch.
+spec fn Pipeline.starts_batch(self, ticket: Ticket) -> Bool {
+  Int(@ledger.batch_of(ticket)) == Int(ticket)
+}
+
+// Whether suspending has to cut this batch.
+spec fn Pipeline.must_cut(self, batch: Batch) -> Bool {
+  @begun == batch or @abandoned.has(batch) or any entry in @in_flight {
+    entry.batch == batch and not (@is_open(entry.ticket) and @has_try_left(entry.ticket))
+  }
+}
+
+spec fn Pipeline.has_try_left(self, ticket: Ticket) -> Bool {
+  @sent().count_of(ticket) < @ledger.tries(ticket)
 }
 
 // Whether the first command in flight, if there is one, expects a reply.
@@ -89,22 +124,50 @@ spec fn has_ticket<Kind: Owned>(entries: [Entry<Kind>], ticket: Ticket) -> Bool 
   any entry in entries { entry.ticket == ticket }
 }
 
+// The command that an event reports as a failed batch would: as `skipped`, or as `may_have_run` if
+// it was sent on an earlier connection.
+spec fn passed_over<Command: Owned, Reply: Owned>(
+  event: Event<Command, Reply>,
+  sent_earlier: [Ticket],
+) -> Ticket? {
+  match event {
+    :finished(finished)
+      if finished.outcome is :may_have_run and sent_earlier.has(finished.ticket) => finished.ticket
+    else => event.skipped()
+  }
+}
+
 // Whether all that has happened to a ledger is that this batch's open commands were skipped.
 spec fn skips<Command: Owned, Kind: Owned, Reply: Owned>(
   before: Ledger<Command, Reply>,
   after: Ledger<Command, Reply>,
   batch: [Entry<Kind>],
 ) -> Bool {
-  after.issued == before.issued
-    and identical(after.added, before.added)
-    and after.sent == before.sent
-    and after.reported == before.reported
+  after.has_history_of(before)
     and after.only_adds(
       before,
-      event => event.skipped() is some(ticket) and has_ticket(batch, ticket),
+      event => passed_over(event, before.sent_earlier) is some(ticket)
+        and has_ticket(batch, ticket),
     )
     and every ticket: Ticket {
       after.open.has(ticket) == (before.open.has(ticket) and not has_ticket(batch, ticket))
+    }
+}
+
+// Whether all that has happened to a ledger is that those of these entries that are in these
+// batches were cut off.
+spec fn cuts<Command: Owned, Kind: Owned, Reply: Owned>(
+  before: Ledger<Command, Reply>,
+  after: Ledger<Command, Reply>,
+  entries: [Entry<Kind>],
+  batches: Set<Batch>,
+) -> Bool {
+  after.has_history_of(before)
+    and after.only_adds(before, event => event.is_cut_off())
+    and every ticket: Ticket {
+      after.open.has(ticket)
+        == (before.open.has(ticket)
+          and not (has_ticket(entries, ticket) and batches.has(before.batch_of(ticket))))
     }
 }
 
