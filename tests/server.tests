@@ -1,19 +1,20 @@
 // Runs the pipeline against a server that works at its own pace, and looks for harm. The server
 // marks each reply with the command that caused it, which the pipeline never reads.
-import pipeline { Outcome, Pipeline, Ticket, Travel }
+import pipeline { Outcome, Pipeline, Ticket, Travel, Tries }
 import random
 import ./helpers { Kind, batched, rows, silent, sync }
 
 // `sync` and `commit` both end a batch. The server closes its answer after an error only for
 // `sync`.
 type Verb = select | update | flush | sync | commit
-data Command { number: Int, verb: Verb, travel: Travel }
+data Command { number: Int, batch: Int, verb: Verb, travel: Travel, tries: Tries }
 data Reply { kind: Kind, cause: Int? }
 
 data Server {
   inbox: Deque<Command> = Deque(),
   outbox: Deque<Reply> = Deque(),
   ran: Set<Int> = Set(),
+  // The commands that failed when they last ran.
   failed: Set<Int> = Set(),
   is_skipping: Bool = false,
 }
@@ -23,7 +24,7 @@ fn Server.run_next(edit self, edit rng: random.Rng) {
   if @is_skipping and command.verb is not :sync | :commit { return }
   @ran.add(command.number)
   is_error = command.verb != :flush and rng.below(6) == 0
-  if is_error { @failed.add(command.number) }
+  if is_error { @failed.add(command.number) } else { _ = @failed.swap_remove(command.number) }
   @is_skipping = is_error and command.verb == :update
   end: Kind = if is_error { :error } else { :ok }
   kinds: List<Kind> = match command.verb {
@@ -44,11 +45,16 @@ data World {
   server: Server = Server {},
   tickets: List<Ticket> = [],
   mode_changes: List<Int> = [],
+  // The number of the first command in the batch that's being submitted.
+  batch: Int = 0,
+  canceled: Set<Int> = Set(),
+  // On this connection, and on those before it.
   written: List<Command> = [],
+  written_earlier: List<Command> = [],
   outcomes: Map<Int, Outcome<Reply>> = Map(),
 }
 
-fn World.submit(edit self, verb: Verb, travel: Travel) {
+fn World.submit(edit self, verb: Verb, travel: Travel, tries: Tries) {
   shape = match verb {
     :select => rows
     :update | :commit => batched
@@ -56,9 +62,27 @@ fn World.submit(edit self, verb: Verb, travel: Travel) {
     :sync => sync
   }
 
-  command = Command { number: @tickets.size, verb, travel }
+  command = Command { number: @tickets.size, batch: @batch, verb, travel, tries }
   if travel != :pipelined { @mode_changes.push(command.number) }
-  @tickets.push(@line.submit(command, shape, travel, is_sync_point: verb is :sync | :commit))
+  @tickets.push(@line.submit(command, shape, travel, verb is :sync | :commit, tries))
+  if verb is :sync | :commit { @batch = @tickets.size }
+}
+
+fn World.cancel(edit self, ticket: Ticket) {
+  if @line.cancel(ticket) == :canceled { @canceled.add(Int(ticket)) }
+}
+
+// The server must never get the end of a batch without its start, or two batches as one.
+fn World.expect_whole_batch(self, command: Command) {
+  if @written.last() is some(previous) and previous.batch != command.batch {
+    expect previous.verb is :sync | :commit
+  }
+
+  here = @written.filter(other => other.batch == command.batch)
+  if here.any(other => other.verb == :update and @server.failed.has(other.number)) { return }
+  for number in command.batch..command.number {
+    expect @canceled.has(number) or here.any(other => other.number == number)
+  }
 }
 
 fn World.send(edit self) {
@@ -73,6 +97,8 @@ fn World.send(edit self) {
   }
 
   if command.travel == :alone { expect @server.outbox.all(reply => reply.cause is none) }
+  expect @written_earlier.count(other => other.number == command.number) < command.tries
+  @expect_whole_batch(command)
   @written.push(command)
   @server.inbox.push_back(command)
 }
@@ -99,8 +125,20 @@ fn World.take_events(edit self) {
   }
 }
 
-fn World.run(edit self, edit rng: random.Rng) {
-  for _ in 0..rng.below(600) {
+// The old server goes on to run all that it was sent, and its replies come too late.
+fn World.change_connection(edit self, edit rng: random.Rng) {
+  @line.suspend()
+  while not @server.inbox.is_empty() { @server.run_next(edit rng) }
+  while not @server.outbox.is_empty() { @receive() }
+  @server.is_skipping = false
+  @written_earlier.append(replace(edit @written, []))
+  @run(edit rng, 10)
+  expect @written.is_empty()
+  @line.resume()
+}
+
+fn World.run(edit self, edit rng: random.Rng, max_steps: Int = 600) {
+  for _ in 0..rng.below(max_steps) {
     match rng.below(12) {
       0..=1 => {
         travel: Travel = match rng.below(12) {
@@ -109,13 +147,13 @@ fn World.run(edit self, edit rng: random.Rng) {
           else => :pipelined
         }
 
-        @submit(Verb.all[rng.below(Verb.all.size)], travel)
+        @submit(Verb.all[rng.below(Verb.all.size)], travel, 1 + rng.below(4))
       }
       2..=4 => @send()
       5..=6 => @server.run_next(edit rng)
       7..=9 => @receive()
       10 => @take_events()
-      else => if rng.choice(@tickets.last_items(8)) is some(ticket) { _ = @line.cancel(ticket) }
+      else => if rng.choice(@tickets.last_items(8)) is some(ticket) { @cancel(ticket) }
     }
   }
 }
@@ -123,7 +161,7 @@ fn World.run(edit self, edit rng: random.Rng) {
 fn World.expect_true_outcomes(self) {
   expect @outcomes.size == @tickets.size
   for number, outcome in @outcomes {
-    was_written = @written.any(command => command.number == number)
+    was_written = (@written_earlier + @written).any(command => command.number == number)
     match outcome {
       :answered(reply) => expect reply.cause == number and not @server.failed.has(number)
       :failed(reply) => expect reply.cause == number and @server.failed.has(number)
@@ -144,16 +182,30 @@ test "every outcome is true to what the server did, whenever the connection drop
   world.expect_true_outcomes()
 }
 
+fn World.expect_to_finish(edit self, edit rng: random.Rng) {
+  for _ in 0..=@tickets.size {
+    @send()
+    while not @server.inbox.is_empty() { @server.run_next(edit rng) }
+    while not @server.outbox.is_empty() { @receive() }
+    @take_events()
+  }
+
+  @expect_true_outcomes()
+  expect @line.in_flight_count() == 0
+}
+
 test "on a connection that stays up, no command is left waiting" (seed: u32) {
   var rng = random.new(seed), world = World {}
   world.run(edit rng)
-  for _ in 0..=world.tickets.size {
-    world.send()
-    while not world.server.inbox.is_empty() { world.server.run_next(edit rng) }
-    while not world.server.outbox.is_empty() { world.receive() }
-    world.take_events()
+  world.expect_to_finish(edit rng)
+}
+
+test "over many connections, batches stay whole and every outcome is true" (seed: u32) {
+  var rng = random.new(seed), world = World {}
+  for _ in 0..20 {
+    world.run(edit rng, 60)
+    world.change_connection(edit rng)
   }
 
-  world.expect_true_outcomes()
-  expect world.line.in_flight_count() == 0
+  world.expect_to_finish(edit rng)
 }
