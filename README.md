@@ -54,20 +54,22 @@ assumes that the server offers PIPELINING, which a real client has to check in E
 ## Calls
 | Call | What it does |
 |-|-|
-| `submit(command, shape, travel, is_sync_point)` | Puts a command in line, and returns its ticket. The last two are optional. |
+| `submit(command, shape, travel, is_sync_point, tries)` | Puts a command in line, and returns its ticket. The last three are optional. |
 | `next_to_send()` | Returns a copy of the next command to write, if one can safely go. It now counts as sent, even if the write fails. |
 | `receive(kind, reply)` | Takes in one reply. |
 | `next_event()` | Returns the oldest part, outcome, unsolicited message or unexpected reply. |
 | `cancel(ticket)` | Gives a command its outcome now. It returns `canceled`, `already_finished` or `refused`. |
 | `disconnect()` | Stops the pipeline, and gives every command its outcome. |
-| `reconnect()` | Does the same, and starts again for a new connection. Old tickets stay harmless, which they wouldn't with a new pipeline. Take the old connection's events before you open the new one. |
-| `in_flight_count()`, `is_stopped` | How many commands are in flight, including abandoned ones and silent ones behind another, and whether it has stopped. It's 0 just when no reply is due. |
+| `reconnect()` | Does the same, and starts again for a new connection, with a new batch and no suspension. Old tickets stay harmless, which they wouldn't with a new pipeline. Take the old connection's events before you open the new one. |
+| `suspend()`, `resume()` | Keep the batches that can safely go on a new connection, and then go on sending. See "Recovering from a lost connection". |
+| `in_flight_count()` | How many commands are in flight, including abandoned ones and silent ones behind another. It's 0 just when no reply is due. |
+| `is_stopped`, `is_suspended` | Whether it has stopped, and whether it's suspended. It's never both. |
 
 There's no limit on depth. To keep a window, send only while `in_flight_count()` is below it. You need
 one if your writes block, or you and the server can both get stuck writing. If the server holds its
 replies until a flush or a synchronization point, as PostgreSQL does, each window has to include one.
 
-A command costs well under a microsecond, and about 350 bytes plus its own size while it's in line.
+A command costs well under a microsecond, and about 380 bytes plus its own size while it's in line.
 `exactly` adds about 60 bytes for each reply. A repeated error rule costs nothing once the shape is built,
 but adding a rule searches those that it has, so 10,000 different kinds of error take about 0.1 s. Build a
 long shape from its start, as `shape.then(piece)`, since `then` moves all of its argument's stages.
@@ -110,8 +112,12 @@ name alone.
 | `skipped` | no | A command before it in its batch failed. |
 | `withdrawn` | no | It was canceled before it was sent. |
 | `abandoned` | unknown | It was canceled after it was sent. |
-| `unsent` | no | The pipeline stopped before it was sent, or had stopped when it was submitted. |
-| `may_have_run` | unknown | The pipeline stopped before its whole answer came. |
+| `unsent` | no | The pipeline stopped or its batch was cut before it was sent, or before it was submitted. |
+| `may_have_run` | unknown | It was sent, and the pipeline stopped or its batch was cut before its whole answer came. |
+
+A command that was sent on an earlier connection may have run there. So it's `abandoned` where it would
+be `withdrawn`, and `may_have_run` where it would be `unsent` or `skipped`. If it's `answered` or `failed`,
+that's how its last try went.
 
 ## Changing the mode
 Submit such a command with `:alone` (STARTTLS), or with `:last` if it may follow others (SMTP DATA).
@@ -120,8 +126,8 @@ disconnect if it failed. The same goes for one that's skipped, withdrawn or unse
 that outcome, the commands behind it go out in the old mode, unless you cancel them or disconnect.
 
 If the server asks for more partway through, as DATA and AUTH do, put that prompt in the shape, and
-write your response yourself when it comes as a part. Once a mode change is sent, `cancel` refuses it,
-and the way to give up is `disconnect`.
+write your response yourself when it comes as a part. Once a mode change is sent on this connection,
+`cancel` refuses it, and the way to give up is `disconnect`.
 
 Before you take STARTTLS's outcome, pass in every reply that you've already read, and throw away any
 bytes that are left over. A forged reply then stops the pipeline. If it stayed in your buffer, it would
@@ -130,12 +136,108 @@ answer the first encrypted command.
 ## Batches
 A batch ends at a command that's submitted with `is_sync_point: true`. A `:skips_batch` error skips
 every command up to that one, including those that you submit later. So end the failed batch before you
-retry its commands. A synchronization point can't be canceled until it's sent, and canceling any other
-command leaves the rest of its batch to run.
+retry its commands. A synchronization point can't be canceled until it's sent on this connection, unless
+it's the only command that was submitted to its batch. Canceling any other command leaves the rest of its
+batch to run.
 
 If the synchronization point itself gets such an error, it fails with that reply, and nothing is
 skipped. If your server still closes the answer after the error, use `:finishes_answer`. PostgreSQL's
 Sync is `Shape.one([:ready]).or_error([:error], :finishes_answer)`.
+
+## Recovering from a lost connection
+When the connection is lost, call `suspend` in place of `disconnect`. Each batch, with its
+synchronization point, is then carried whole or cut whole. It's carried if each of its commands:
+- has had no reply, not even a part,
+- has no outcome, unless that's `withdrawn`, and
+- has a try left.
+
+A command's `tries` is how many times it may be sent, which is 1 by default. Give it more only if it's
+safe to run again, even after the commands that followed it.
+
+A carried command gets no event, and waits again with its ticket and its place. A cut batch's commands
+end as at a disconnection. If you haven't submitted its synchronization point yet, what you submit up to
+and including that one is `unsent` at once, even after you resume.
+
+**A line with no synchronization points is one endless batch.** Once any of its commands has had a reply,
+suspending cuts all of it, and everything that you submit afterward is `unsent`, until a synchronization
+point or `reconnect`. So submit a command that stands by itself, as most do in Redis, with
+`is_sync_point: true`.
+
+While it's suspended, nothing is sent and every reply is dropped, so do the handshake on a pipeline of
+its own. You can still submit, cancel and take events.
+
+```stet
+import local/pipeline { Pipeline, Shape }
+
+type Kind = ok | error
+type Line = Pipeline<Text, Kind, Text>
+
+const simple: Shape<Kind> = Shape<Kind>.one([:ok]).or_error([:error])
+
+fn write_all(edit line: Line) {
+  while line.next_to_send() is some(outgoing) { Console.print("write {outgoing.command}") }
+}
+
+fn print_outcomes(edit line: Line) {
+  while line.next_event() is some(event) {
+    if event is :finished(finished) { Console.print("{finished.command}: {finished.outcome}") }
+  }
+}
+
+// Returns whether the new connection is ready.
+fn shake_hands() -> Bool {
+  var handshake = Line.new()
+  handshake.submit("AUTH secret", simple, :alone)
+  write_all(edit handshake)
+  handshake.receive(:ok, "OK")
+  handshake.next_event() is some(:finished(finished)) and finished.outcome is :answered(_)
+}
+
+fn main() {
+  var line = Line.new()
+  line.submit("GET a", simple, is_sync_point: true, tries: 2)
+  line.submit("MULTI", simple)
+  line.submit("INCR b", simple)
+  write_all(edit line)
+  line.submit("EXEC", simple, is_sync_point: true)
+  line.submit("INCR c", simple, is_sync_point: true)
+
+  // The connection is lost. Close it, and throw away whatever is left in its buffers.
+  line.suspend()
+  print_outcomes(edit line)
+
+  // Open a new one. If that fails, you can also stay suspended and try again.
+  if shake_hands() { line.resume() } else { line.disconnect() }
+  write_all(edit line)
+  line.receive(:ok, "1")
+  line.receive(:ok, "2")
+  print_outcomes(edit line)
+}
+```
+```text
+write GET a
+write MULTI
+write INCR b
+MULTI: may_have_run
+INCR b: may_have_run
+EXEC: unsent
+write AUTH secret
+write GET a
+write INCR c
+GET a: answered
+INCR c: answered
+```
+- The handshake has to restore whatever the carried commands rely on, such as TLS, a login or the
+  selected database. The commands that set those up on the old connection aren't sent again.
+- A mode change that was cut holds what's behind it until you take its outcome. Those commands then go out
+  without it, unless you cancel them or disconnect.
+- Never pass in one of the old connection's replies after `resume`, since it would answer the wrong
+  command.
+- Canceling a carried command keeps it from being sent again, and the rest of its batch goes on. If that
+  makes it `abandoned`, the next suspension cuts what's left of the batch.
+- A suspended pipeline has nothing to send and nothing in flight, so a loop like the demo's has to check
+  `is_suspended` before it decides that the work is done.
+- `disconnect`, `reconnect` and an unexpected reply end every command, whatever its tries.
 
 ## What's proved
 These hold for any calls in any order.
@@ -147,23 +249,31 @@ These hold for any calls in any order.
 - **Shapes.** The functions that build them, and each kind of error, do what "Shapes" says. A command
   is `answered` only if its answer reached its end with no error, and `failed` only if it had one.
 - **Canceling** moves nothing in line, and what's in flight after a reply doesn't depend on what was
-  canceled. The outcome is `abandoned` if the command was sent, and `withdrawn` if it wasn't.
+  canceled. The outcome is `abandoned` if the command was ever sent, and `withdrawn` if it wasn't.
 - **Modes.** Nothing that was submitted after a mode change is sent until its outcome is taken, even if
   the mode change was never sent. Nothing is in flight ahead of a command that travels alone, and
-  nothing else holds a command back.
+  nothing else but a suspension holds a command back.
 - **Other replies.** One that doesn't fit is passed on as `unsolicited` if its kind was given to `new`.
   Any other stops the pipeline, and is reported after the outcomes as `unexpected`. No other reply stops
-  it. A stopped pipeline sends nothing, and ignores replies.
-- **Stopping** ends each command that had no outcome as `may_have_run` if it was sent, and as `unsent`
-  if it wasn't. So does `reconnect`, which leaves nothing in line to take the new connection's replies.
+  it. A stopped or suspended pipeline sends nothing, and ignores replies.
+- **Stopping** ends each command that had no outcome as `may_have_run` if it was ever sent, and as
+  `unsent` if it wasn't. So does `reconnect`, which leaves nothing in line to take the new connection's replies.
   A command that's `unsent` or `withdrawn` is never sent.
 - **Batches.** A batch's error skips every command before the next synchronization point, including
-  those submitted later, and no other command is ever `skipped`. It's the last reply that its command
-  takes, even at a synchronization point, where it skips nothing. A synchronization point keeps its turn
-  to be sent unless the pipeline stops.
-- **Sending.** Commands are sent in order, and none twice. Only a silent one is `unconfirmed`.
-- **No stalls.** When there's nothing to send, no event to take and nothing in flight, every outcome
-  has been taken. The oldest command in flight is never a silent one.
+  those submitted later unless the batch is cut first, and no other command is ever `skipped`. It's the
+  last reply that its command takes, even at a synchronization point, where it skips nothing. A
+  synchronization point keeps its turn to be sent unless the pipeline stops, its batch is cut, or it's a
+  batch by itself and is canceled.
+- **Sending.** On each connection, commands are sent in order, and none twice. None is sent more times
+  than its tries. Only a silent one is `unconfirmed`.
+- **Suspending** gives the same fate to all of a batch's commands that have no outcome: they all end as at
+  a disconnection, or they all wait again, in their order and as they were submitted. What's submitted to
+  a cut batch is `unsent`. A batch is cut if one of its commands in flight is abandoned, partway through a
+  shape's stages or out of tries. That it's also cut after any other reply or outcome is only tested.
+- **Earlier connections.** A command that was sent and then carried is never `unsent`, `withdrawn` or
+  `skipped`.
+- **No stalls.** When it isn't suspended, and there's nothing to send, no event to take and nothing in
+  flight, every outcome has been taken. The oldest command in flight is never a silent one.
 - **No panics.** A pipeline's calls all return, and none fails an internal check. This leaves out
   running out of memory, of tickets (2^56), or of room for commands whose outcomes haven't been taken
   (2^32 - 1).
@@ -181,14 +291,16 @@ The tests compare the package with a plain model, play answers to generated shap
 simulated server that marks each reply with its cause. Only they show that:
 - the outcomes match what such a server really ran, and no command is left waiting while it keeps
   answering
+- suspending cuts just the batches that it should, going by the replies and outcomes that their commands
+  have had, so that the server never gets part of a batch without the rest, or two batches as one
 - `then` and `or_error` accept every set of rules that don't conflict
 - outcomes that come together, as at a disconnection, come oldest first
 - `in_flight_count`, the defaults of optional arguments and the way that an outcome prints are right
 - the demo delivers each body whole and to its own recipients, against a fake mail server
-- the example above prints what it shows from a project that imports the package
-- a million commands can be in flight at once
+- the examples above print what they show from a project that imports the package
+- a million commands can be in flight at once, and can be carried and answered within five seconds
 - a shape of 100,000 pieces with the same error rule is built and answered within a second
 
-Three limits are checked on every call, with a panic: that `or_error`'s shape isn't silent, that
-`exactly`'s count is at least 1, and that `then` and `or_error` give no kind two different rules. It's
+Four limits are checked on every call, with a panic: that `or_error`'s shape isn't silent, that `tries`
+and `exactly`'s count are at least 1, and that `then` and `or_error` give no kind two different rules. It's
 proved that no shape gets past that last check with a rule that another overrides.
