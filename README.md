@@ -159,8 +159,8 @@ end as at a disconnection. If you haven't submitted its synchronization point ye
 and including that one is `unsent` at once, even after you resume.
 
 **A line with no synchronization points is one endless batch.** Once any of its commands has had a reply,
-suspending cuts all of it, and everything that you submit afterward is `unsent`, until a synchronization
-point or `reconnect`. So submit a command that stands by itself, as most do in Redis, with
+suspending cuts all of it, and everything that you submit afterward is `unsent`, until that batch ends or
+you reconnect. So submit a command that stands by itself, as most do in Redis, with
 `is_sync_point: true`.
 
 While it's suspended, nothing is sent and every reply is dropped, so do the handshake on a pipeline of

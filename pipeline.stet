@@ -344,7 +344,7 @@ pub fn Pipeline.next_to_send<Command: Owned + Copy, Kind: Owned, Reply: Owned>(
 
   entry = try @waiting.pop_front()
   ticket = entry.ticket
-  command = @ledger.hand_out(ticket) else panic("withdrawn commands have just been dropped")
+  command = @ledger.hand_out(ticket) else panic("canceled commands have just been dropped")
   @in_flight.push_back(entry)
   @pass_silent_commands()
   Outgoing { ticket, command }
@@ -500,6 +500,16 @@ pub fn Pipeline.receive<Command: Owned, Kind: Owned + Equal, Reply: Owned>(
     @ledger.events.items().get(old @ledger.events.size) is some(event)
       and event.recipient() == oldest.ticket
   }
+
+  // So far, only a failed batch has passed a command over. Without this, the proof's search is
+  // long.
+  prove @ledger.only_adds(
+    old @ledger,
+    event => passed_over(event, (old self).sent_earlier()) is none
+      or (fails_batch
+        and passed_over(event, (old self).sent_earlier()) is some(ticket)
+        and has_ticket(batch, ticket)),
+  )
 
   prove @spares_line(old self)
   @pass_silent_commands()
