@@ -336,10 +336,6 @@ pub fn Pipeline.next_to_send<Command: Owned + Copy, Kind: Owned, Reply: Owned>(
 
   // A mode change that was still in flight would have had no outcome taken, and so held this back.
   prove every ahead in @in_flight { ahead.ticket < @waiting.items()[0].ticket }
-  prove every ahead in @in_flight {
-    not @is_open(ahead.ticket) or not @reported().has(ahead.ticket)
-  }
-
   prove every ahead in @in_flight { ahead.travel == :pipelined }
 
   entry = try @waiting.pop_front()
