@@ -26,7 +26,14 @@ fn take_outcomes(edit line: Line) -> Int {
   count
 }
 
-type Job = one_at_a_time | all_ahead | cancel_at_random | cancel_modes | skip_batch | disconnect
+type Job =
+  | one_at_a_time
+  | all_ahead
+  | cancel_at_random
+  | cancel_modes
+  | skip_batch
+  | disconnect
+  | cut_batch
 
 // Returns the number of outcomes.
 fn run(job: Job, count: Size) -> Int {
@@ -52,6 +59,7 @@ fn run(job: Job, count: Size) -> Int {
 
   if job == :skip_batch { line.receive(:error, 0) }
   if job == :disconnect { line.disconnect() }
+  if job == :cut_batch { line.suspend() }
   while line.in_flight_count() > 0 {
     line.receive(:ok, 0)
     outcomes += take_outcomes(edit line)
