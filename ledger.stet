@@ -131,9 +131,13 @@ internal fn Ledger.hand_out<Command: Owned + Copy, Reply: Owned>(
   ticket: Ticket,
 ) -> Command? {
   proved require not @sent_here.has(ticket)
+  claim never panics
   claim if result is some(command) { @is_ticket_of(ticket, command) }
 
   edit entry = try @open.get(ticket)
+
+  // This can't happen. But without the check, `stet add` takes a minute to prove the subtraction.
+  if entry.tries_left == 0 { panic("a command only waits while it has a try left") }
   entry.is_sent = true
   entry.tries_left -= 1
   @sent = proof_only(@sent + [ticket])
