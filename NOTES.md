@@ -1,12 +1,13 @@
 # Notes
 
 ## Open questions about the spec
-- Should a batch be carried a second time if one of its commands was canceled while it waited to be sent
-  again? That command is `abandoned`, and the ticket only excuses `withdrawn`, so for now the rest of the
-  batch goes on, but the next suspension cuts it.
+- Should there be a way to give up on a batch that's half sent, such as a transaction whose MULTI has gone
+  out and whose EXEC is waiting? The server would take the next batch as the rest of it, so `cancel_batch`
+  refuses (rule 15). Doing more would take a command to send in place of the synchronization point, such
+  as DISCARD.
 
 ## Rules that must always hold
-1. Every command gets exactly one outcome, even if the pipeline stops.
+1. Every command gets exactly one outcome, even if the pipeline stops, and none is sent after it has one.
 2. A reply only ever goes to the command that caused it. Canceling a command never shifts a reply onto
    another one.
 3. Nothing is sent behind a mode-changing command until the user has taken its outcome, however it ends,
@@ -22,8 +23,8 @@
 8. A batch error is the last reply that its command takes, whether or not that command is a
    synchronization point.
 9. No shape that can be built has an error rule that another one overrides.
-10. A cancel is refused for a mode change that has been sent on this connection, since only its answer
-    says what mode the server is in. It's also refused for a synchronization point that hasn't been,
+10. A single cancel is refused for a mode change that has been sent on this connection, since only its
+    answer says what mode the server is in. It's also refused for a synchronization point that hasn't been,
     since dropping that would join two batches, unless it's the only command submitted to its batch.
 11. A mode change that doesn't succeed doesn't stop the pipeline, since a refused DATA or AUTH is
     ordinary.
@@ -33,6 +34,10 @@
 13. A command that was sent on an earlier connection is never reported as `unsent`, `withdrawn` or
     `skipped`.
 14. While the pipeline is suspended, nothing is sent or in flight, and every reply is dropped.
+15. `cancel_batch` cancels all that's left of a batch, or none of it, and touches no other batch. It's
+    refused if what's left has a mode change that has been sent on this connection. It's also refused if
+    the synchronization point is waiting and any of the batch has been sent on this connection, even a
+    command that has its outcome, since dropping it would join two batches.
 
 ## Other rules
 - Replies that come after the pipeline has stopped are dropped, even unsolicited ones.
@@ -42,3 +47,5 @@
 - An abandoned command's answer still has to fit its shape, and its error still skips its batch.
 - Suspending cuts a batch that has already failed, so what's submitted to it later is `unsent` and not
   `skipped`, and that includes its synchronization point.
+- Once a carried command has been canceled, alone or with its batch, the next suspension cuts what's left of
+  that batch. That doesn't go for one that was never sent, which is `withdrawn`.
