@@ -29,6 +29,8 @@ internal type Ledger<Command: Owned, Reply: Owned> {
   // The commands that have no outcome yet.
   pub readonly open: Map<Ticket, OpenCommand<Command>> = Map(),
   pub readonly events: Deque<Event<Command, Reply>> = Deque(),
+  // The batch of the last command that was handed out since the last `carry_over`.
+  pub readonly last_batch_sent: Batch? = none,
   // The mode changes whose outcomes the user hasn't taken, whether or not they were sent. Their
   // last replies would be too early to let go, since the user hasn't switched modes by then.
   mode_changes: TicketSet = TicketSet.new(),
@@ -140,6 +142,7 @@ internal fn Ledger.hand_out<Command: Owned + Copy, Reply: Owned>(
   if entry.tries_left == 0 { panic("a command only waits while it has a try left") }
   entry.is_sent = true
   entry.tries_left -= 1
+  @last_batch_sent = entry.batch
   @sent = proof_only(@sent + [ticket])
   @sent_here = proof_only(@sent_here + [ticket])
   entry.command
@@ -221,6 +224,7 @@ internal fn Ledger.carry_over(edit self) {
 
   @sent_earlier = proof_only(@sent_earlier + @sent_here.filter(ticket => @open.has(ticket)))
   @sent_here = proof_only([])
+  @last_batch_sent = none
   for _, edit entry in @open {
     if entry.is_sent { entry.was_sent_earlier = true }
     entry.is_sent = false

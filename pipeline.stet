@@ -32,7 +32,7 @@ pub type Travel =
   // Like `last`, and it also waits until every command ahead of it has been answered.
   | alone
 
-// What came of a call to `cancel`. After `refused`, the command goes on to its usual outcome.
+// What came of a call to `cancel` or `cancel_batch`. Only `canceled` changes anything.
 pub type Cancellation = canceled | already_finished | refused
 
 // A command's place in line. The command itself is in the ledger, so canceling it leaves its entry
@@ -556,8 +556,21 @@ pub fn Pipeline.cancel(edit self, ticket: Ticket) -> Cancellation {
   is_sent = open.is_sent
   ends_others = open.is_sync_point and open.batch != Batch(Int(ticket))
   if (open.changes_mode and is_sent) or (ends_others and not is_sent) { return :refused }
-  if open.was_sent_earlier and not is_sent { @abandoned.add(open.batch) }
-  @ledger.finish(ticket, if is_sent { :abandoned } else { :withdrawn })
+  give_up(ticket, edit @ledger, edit @abandoned)
+  :canceled
+}
+
+// Cancels all that's left of this command's batch, oldest first, up to and including its
+// synchronization point. If that hasn't been submitted yet, later commands join the batch as usual.
+//
+// It's refused, and cancels nothing, if what's left has a mode change that has been sent on this
+// connection. It's also refused if the synchronization point is waiting and any of the batch has
+// been sent on this connection, since the server would take the next batch as the rest of this one.
+pub fn Pipeline.cancel_batch(edit self, ticket: Ticket) -> Cancellation {
+  batch = @ledger.open.get(ticket)?.batch else return :already_finished
+  if @is_changing_mode(batch) or @is_half_sent(batch) { return :refused }
+  give_up_batch(@in_flight, batch, edit @ledger, edit @abandoned)
+  give_up_batch(@waiting, batch, edit @ledger, edit @abandoned)
   :canceled
 }
 
@@ -680,6 +693,48 @@ pub fn Pipeline.in_flight_count(self) -> Size { @in_flight.size }
 
 fn Pipeline.may_send(self, entry: Entry<Kind>) -> Bool {
   not @ledger.is_held(entry.ticket) and (entry.travel != :alone or @in_flight.is_empty())
+}
+
+// Whether this batch has a mode change in flight. Nothing is ever in flight behind one.
+fn Pipeline.is_changing_mode(self, batch: Batch) -> Bool {
+  @in_flight.last() is some(entry) and entry.batch == batch and entry.travel != :pipelined
+}
+
+// Whether some of this batch has been sent on this connection, and its synchronization point is
+// waiting.
+fn Pipeline.is_half_sent(self, batch: Batch) -> Bool {
+  if @ledger.last_batch_sent != batch { return false }
+  (start, end) = find_batch(@waiting, batch)
+  start < end and @waiting[end - 1].is_sync_point
+}
+
+// Where a batch's entries start and end.
+fn find_batch<Kind: Owned>(entries: Deque<Entry<Kind>>, batch: Batch) -> (Int, Int) {
+  start = entries.size.partition_point(at => entries[at].batch < batch)
+  end = entries.size.partition_point(at => entries[at].batch <= batch)
+  (start, end)
+}
+
+// Gives up on each of these entries that's in this batch, oldest first.
+fn give_up_batch<Command: Owned, Kind: Owned, Reply: Owned>(
+  entries: Deque<Entry<Kind>>,
+  batch: Batch,
+  edit ledger: Ledger<Command, Reply>,
+  edit abandoned: Set<Batch>,
+) {
+  (start, end) = find_batch(entries, batch)
+  for at in start..end { give_up(entries[at].ticket, edit ledger, edit abandoned) }
+}
+
+// Withdraws or abandons a command, unless it already has its outcome.
+fn give_up<Command: Owned, Reply: Owned>(
+  ticket: Ticket,
+  edit ledger: Ledger<Command, Reply>,
+  edit abandoned: Set<Batch>,
+) {
+  open = ledger.open.get(ticket) else return
+  if open.was_sent_earlier and not open.is_sent { abandoned.add(open.batch) }
+  ledger.finish(ticket, if open.is_sent { :abandoned } else { :withdrawn })
 }
 
 // The batches in which a command has had a reply, has an outcome other than `withdrawn`, or has no

@@ -1,5 +1,5 @@
 // A small protocol for the tests, whose commands and replies are both text.
-import pipeline { Event, Outcome, Pipeline, Shape }
+import pipeline { Event, Outcome, Pipeline, Shape, Ticket, Tries }
 
 pub type Kind = ok | header | row | done | error | fatal | busy | ready | notice
 pub type Line = Pipeline<Text, Kind, Text>
@@ -11,6 +11,17 @@ pub const sync: Shape<Kind> = Shape<Kind>.one([:ready]).or_error([:error], :fini
 pub const silent: Shape<Kind> = Shape<Kind>.silent()
 
 pub fn new_line() -> Line { Line.new(unsolicited: [:notice]) }
+
+// Submits a command for each letter, with the last as the synchronization point.
+pub fn submit_batch(edit line: Line, names: Str, tries: Tries = 1) -> List<Ticket> {
+  List.filled_by(names.size, at => {
+    line.submit(names[at..at + 1], batched, is_sync_point: at == names.size - 1, tries: tries)
+  })
+}
+
+pub fn send_first(edit line: Line, count: Size) {
+  for _ in 0..count { expect line.next_to_send() is not none }
+}
 
 // Sends all that can go, and returns it.
 pub fn sent(edit line: Line) -> List<Text> {

@@ -1,17 +1,8 @@
 import pipeline { Ticket, Tries }
 import sim
 import tasks
-import ./helpers { Line, batched, events, new_line, rows, sent, silent, simple }
-
-// Submits a command for each letter, with the last as the synchronization point.
-fn submit_batch(edit line: Line, names: Str, tries: Tries = 1) -> List<Ticket> {
-  List.filled_by(names.size, at => {
-    line.submit(names[at..at + 1], batched, is_sync_point: at == names.size - 1, tries: tries)
-  })
-}
-
-fn send_first(edit line: Line, count: Size) {
-  for _ in 0..count { expect line.next_to_send() is not none }
+import ./helpers {
+  Line, batched, events, new_line, rows, send_first, sent, silent, simple, submit_batch,
 }
 
 fn suspend_and_resume(edit line: Line) {
