@@ -144,6 +144,25 @@ fn Model.cancel(edit self, at: Int) -> Cancellation {
   :canceled
 }
 
+fn Model.cancel_batch(edit self, at: Int) -> Cancellation {
+  chosen = @records.get(at) else return :already_finished
+  if chosen.has_outcome { return :already_finished }
+  members = @records.filter(record => record.batch == chosen.batch)
+  has_begun = members.any(record => @is_sent(record))
+  for record in members.filter(member => not member.has_outcome) {
+    if @is_sent(record) and changes_mode(record) { return :refused }
+    if not @is_sent(record) and record.order.is_sync_point and has_begun { return :refused }
+  }
+
+  for other in 0..@records.size {
+    if @records[other].batch == chosen.batch {
+      @finish(other, if @records[other].sent_on.is_empty() { :withdrawn } else { :abandoned })
+    }
+  }
+
+  :canceled
+}
+
 fn Model.disconnect(edit self) {
   @is_stopped = true
   @is_suspended = false
@@ -183,8 +202,9 @@ type Step =
   | any_reply(Kind)
   // Picks among the kinds that fit, since nearly any other soon stops the pipeline.
   | fitting_reply(u8)
-  // Counts back from the next ticket.
+  // These two count back from the next ticket.
   | cancel(u8)
+  | cancel_batch(u8)
   | next_event
   | disconnect
   | reconnect
@@ -215,6 +235,10 @@ fn take_step(edit line: Line, edit model: Model, step: Step, reply: Int) {
     :cancel(back) => {
       at = next - Int(back) % 12
       expect line.cancel(Ticket(at)) == model.cancel(at)
+    }
+    :cancel_batch(back) => {
+      at = next - Int(back) % 12
+      expect line.cancel_batch(Ticket(at)) == model.cancel_batch(at)
     }
     :next_event => expect line.next_event() == model.next_event()
     :disconnect => {
@@ -254,7 +278,7 @@ test "any calls do what the model does" (steps: List<Step>) { compare(steps) }
 
 // Evenly drawn steps seldom keep a connection up for long enough to fill the pipeline.
 fn busy_step(edit rng: random.Rng) -> Step {
-  match rng.below(200) {
+  match rng.below(206) {
     0..=39 => :submit(Order {
       verb: Verb.all[rng.below(Verb.all.size)],
       travel: match rng.below(12) {
@@ -269,7 +293,8 @@ fn busy_step(edit rng: random.Rng) -> Step {
     90..=134 => :fitting_reply(u8(rng.below(256)))
     135..=184 => :next_event
     185..=196 => :cancel(u8(rng.below(256)))
-    197 => :any_reply(Kind.all[rng.below(Kind.all.size)])
+    197..=202 => :cancel_batch(u8(rng.below(256)))
+    203 => :any_reply(Kind.all[rng.below(Kind.all.size)])
     else => :reconnect
   }
 }

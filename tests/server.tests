@@ -44,6 +44,8 @@ data World {
   line: Pipeline<Command, Kind, Reply> = Pipeline.new([:notice]),
   server: Server = Server {},
   tickets: List<Ticket> = [],
+  // Each command's batch.
+  batches: List<Int> = [],
   mode_changes: List<Int> = [],
   // The number of the first command in the batch that's being submitted.
   batch: Int = 0,
@@ -63,6 +65,7 @@ fn World.submit(edit self, verb: Verb, travel: Travel, tries: Tries) {
   }
 
   command = Command { number: @tickets.size, batch: @batch, verb, travel, tries }
+  @batches.push(@batch)
   if travel != :pipelined { @mode_changes.push(command.number) }
   @tickets.push(@line.submit(command, shape, travel, verb is :sync | :commit, tries))
   if verb is :sync | :commit { @batch = @tickets.size }
@@ -70,6 +73,20 @@ fn World.submit(edit self, verb: Verb, travel: Travel, tries: Tries) {
 
 fn World.cancel(edit self, ticket: Ticket) {
   if @line.cancel(ticket) == :canceled { @canceled.add(Int(ticket)) }
+}
+
+// Every command in the batch has its outcome afterward, or nothing has happened at all.
+fn World.cancel_batch(edit self, ticket: Ticket) {
+  @take_events()
+  left = @tickets
+    .map(other => Int(other))
+    .filter(number => @batches[number] == @batches[Int(ticket)] and not @outcomes.has(number))
+
+  earlier = @outcomes.size
+  is_canceled = @line.cancel_batch(ticket) == :canceled
+  @take_events()
+  expect @outcomes.keys()[earlier..] == if is_canceled { left } else { [] }
+  if is_canceled { @canceled.extend(left) }
 }
 
 // The server must never get the end of a batch without its start, or two batches as one.
@@ -87,6 +104,7 @@ fn World.expect_whole_batch(self, command: Command) {
 
 fn World.send(edit self) {
   command = @line.next_to_send()?.command else return
+  expect not @outcomes.has(command.number) and not @canceled.has(command.number)
   expect @mode_changes.all(number => number >= command.number or @outcomes.has(number))
   if @written.last() is some(previous) {
     expect previous.number < command.number
@@ -139,6 +157,10 @@ fn World.change_connection(edit self, edit rng: random.Rng) {
 
 fn World.run(edit self, edit rng: random.Rng, max_steps: Int = 600) {
   for _ in 0..rng.below(max_steps) {
+    if rng.below(30) == 0 and rng.choice(@tickets.last_items(8)) is some(ticket) {
+      @cancel_batch(ticket)
+    }
+
     match rng.below(12) {
       0..=1 => {
         travel: Travel = match rng.below(12) {
