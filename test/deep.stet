@@ -31,6 +31,7 @@ type Job =
   | all_ahead
   | cancel_at_random
   | cancel_modes
+  | cancel_batch
   | skip_batch
   | disconnect
   | cut_batch
@@ -57,6 +58,7 @@ fn run(job: Job, count: Size) -> Int {
     for ticket in tickets { _ = line.cancel(ticket) }
   }
 
+  if job == :cancel_batch { _ = line.cancel_batch(tickets[0]) }
   if job == :skip_batch { line.receive(:error, 0) }
   if job == :disconnect { line.disconnect() }
   if job == :cut_batch { line.suspend() }
