@@ -58,6 +58,8 @@ pub type Pipeline<Command: Owned, Kind: Owned, Reply: Owned> {
   in_flight: Deque<Entry<Kind>> = Deque(),
   // The batch that the next command will join.
   batch: Batch = Batch(0),
+  // No command of that batch before this ticket is open, so canceling it again can start here.
+  canceled_until: Ticket = Ticket(0),
   // A batch has failed, and the synchronization point that ends it hasn't been submitted yet.
   is_skipping: Bool = false,
   // A batch has been cut, and the synchronization point that ends it hasn't been submitted yet.
@@ -569,8 +571,14 @@ pub fn Pipeline.cancel(edit self, ticket: Ticket) -> Cancellation {
 pub fn Pipeline.cancel_batch(edit self, ticket: Ticket) -> Cancellation {
   batch = @ledger.open.get(ticket)?.batch else return :already_finished
   if @is_changing_mode(batch) or @is_half_sent(batch) { return :refused }
-  give_up_batch(@in_flight, batch, edit @ledger, edit @abandoned)
-  give_up_batch(@waiting, batch, edit @ledger, edit @abandoned)
+
+  var first = Ticket(Int(batch))
+  if batch == @batch {
+    first = max(first, replace(edit @canceled_until, Ticket(@ledger.issued)))
+  }
+
+  give_up_batch(@in_flight, batch, first, edit @ledger, edit @abandoned)
+  give_up_batch(@waiting, batch, first, edit @ledger, edit @abandoned)
   :canceled
 }
 
@@ -703,27 +711,29 @@ fn Pipeline.is_changing_mode(self, batch: Batch) -> Bool {
 // Whether some of this batch has been sent on this connection, and its synchronization point is
 // waiting.
 fn Pipeline.is_half_sent(self, batch: Batch) -> Bool {
-  if @ledger.last_batch_sent != batch { return false }
-  (start, end) = find_batch(@waiting, batch)
-  start < end and @waiting[end - 1].is_sync_point
+  @ledger.last_batch_sent == batch
+    and @waiting.get(end_of_batch(@waiting, batch) - 1) is some(entry)
+    and entry.batch == batch
+    and entry.is_sync_point
 }
 
-// Where a batch's entries start and end.
-fn find_batch<Kind: Owned>(entries: Deque<Entry<Kind>>, batch: Batch) -> (Int, Int) {
-  start = entries.size.partition_point(at => entries[at].batch < batch)
-  end = entries.size.partition_point(at => entries[at].batch <= batch)
-  (start, end)
+// The number of entries that are in this batch or an earlier one.
+fn end_of_batch<Kind: Owned>(entries: Deque<Entry<Kind>>, batch: Batch) -> Int {
+  entries.size.partition_point(at => entries[at].batch <= batch)
 }
 
-// Gives up on each of these entries that's in this batch, oldest first.
+// Gives up on each of these entries from the ticket `first` to the end of its batch.
 fn give_up_batch<Command: Owned, Kind: Owned, Reply: Owned>(
   entries: Deque<Entry<Kind>>,
   batch: Batch,
+  first: Ticket,
   edit ledger: Ledger<Command, Reply>,
   edit abandoned: Set<Batch>,
 ) {
-  (start, end) = find_batch(entries, batch)
-  for at in start..end { give_up(entries[at].ticket, edit ledger, edit abandoned) }
+  start = entries.size.partition_point(at => entries[at].ticket < first)
+  for at in start..end_of_batch(entries, batch) {
+    give_up(entries[at].ticket, edit ledger, edit abandoned)
+  }
 }
 
 // Withdraws or abandons a command, unless it already has its outcome.

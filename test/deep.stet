@@ -32,6 +32,7 @@ type Job =
   | cancel_at_random
   | cancel_modes
   | cancel_batch
+  | cancel_batch_as_it_grows
   | skip_batch
   | disconnect
   | cut_batch
@@ -48,6 +49,17 @@ fn run(job: Job, count: Size) -> Int {
     }
 
     return outcomes
+  }
+
+  // Half of these stay in flight, and the other half stay waiting.
+  if job == :cancel_batch_as_it_grows {
+    for number in 0..count {
+      ticket = line.submit(number, rows)
+      if number < count / 2 { send_all(edit line) }
+      _ = line.cancel_batch(ticket)
+    }
+
+    return take_outcomes(edit line)
   }
 
   var tickets = submit_all(edit line, count, if job == :cancel_modes { :alone } else { :pipelined })
