@@ -96,6 +96,11 @@ pub spec fn Event.is_cut_off(self) -> Bool {
   self is :finished(finished) and finished.outcome is :unsent | :may_have_run
 }
 
+// Whether an event is an outcome of the two that canceling gives.
+pub spec fn Event.is_canceled(self) -> Bool {
+  self is :finished(finished) and finished.outcome is :withdrawn | :abandoned
+}
+
 pub spec fn Event.is_unconfirmed(self) -> Bool {
   self is :finished(finished) and finished.outcome is :unconfirmed
 }

@@ -56,6 +56,7 @@ internal type Ledger<Command: Owned, Reply: Owned> {
   claim every ticket in @sent { 0 <= Int(ticket) < @issued }
   claim every ticket in @sent_here { @sent.has(ticket) }
   claim every ticket in @sent_earlier { @sent.has(ticket) }
+  claim @last_batch_sent == @sent_here.last().map(ticket => @batch_of(ticket))
   claim every ticket, entry in @open {
     entry.is_sent == @sent_here.has(ticket)
       and entry.was_sent_earlier == @sent_earlier.has(ticket)
@@ -211,6 +212,7 @@ internal fn Ledger.carry_over(edit self) {
   claim identical(self, Ledger {
     ..old self,
     open: @open,
+    last_batch_sent: none,
     sent_here: @sent_here,
     sent_earlier: @sent_earlier,
   })
@@ -266,6 +268,23 @@ internal spec fn Ledger.has_history_of(self, earlier: Ledger<Command, Reply>) ->
     and @sent_here == earlier.sent_here
     and @sent_earlier == earlier.sent_earlier
     and @reported == earlier.reported
+}
+
+// Whether these commands come one batch after another, with nothing behind a synchronization point
+// in its batch, and this batch can take the next.
+internal spec fn is_in_batches<Command: Owned>(added: [OpenCommand<Command>], next: Batch) -> Bool {
+  opaque
+
+  Int(next) <= added.size and every at, entry in added {
+    Int(entry.batch) <= at
+      and entry.can_precede(at, next)
+      and every earlier in 0..at { added[earlier].can_precede(earlier, entry.batch) }
+  }
+}
+
+// Whether the command at this position can be followed by one in this batch.
+spec fn OpenCommand.can_precede(self, at: Int, batch: Batch) -> Bool {
+  if at < Int(batch) { @batch < batch } else { @batch == batch and not @is_sync_point }
 }
 
 // Whether this is the command that was given this ticket.

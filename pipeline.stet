@@ -11,7 +11,7 @@ part terms
 must only panic explicitly
 
 import ./events
-import ./ledger as ledgers { Batch, Ledger }
+import ./ledger as ledgers { Batch, Ledger, is_in_batches }
 import ./shape as shapes { Fit, Progress }
 
 pub type Shape<Kind: Owned> = shapes.Shape<Kind>
@@ -91,7 +91,8 @@ pub type Pipeline<Command: Owned, Kind: Owned, Reply: Owned> {
   claim is_in_order(@in_flight.items()) and is_in_order(@waiting.items())
   claim every entry in @in_flight { @sent_here().has(entry.ticket) }
   claim every entry in @waiting {
-    Int(entry.ticket) < @ledger.issued and every ticket in @sent_here() { ticket < entry.ticket }
+    0 <= Int(entry.ticket) < @ledger.issued
+      and every ticket in @sent_here() { ticket < entry.ticket }
   }
 
   claim every entry in @in_flight { @is_as_submitted(entry) }
@@ -112,14 +113,23 @@ pub type Pipeline<Command: Owned, Kind: Owned, Reply: Owned> {
     ends_with(old @waiting.items(), @waiting.items())
   }
 
-  // Two batches are never joined, since a synchronization point can't lose its turn to be sent
-  // unless it's the whole of its batch.
-  claim every entry in @waiting {
-    @is_open(entry.ticket) or not entry.is_sync_point or @starts_batch(entry.ticket)
+  // A batch is a run of tickets, so a search finds it, and it's sent before any later one.
+  claim is_in_batches(@ledger.added, @batch)
+  claim ends_with_newest(@sent_here())
+
+  // Canceling a batch again misses nothing by starting where it last stopped.
+  claim Int(@canceled_until) <= @ledger.issued and every ticket: Ticket {
+    if @is_open(ticket) and @ledger.batch_of(ticket) == @batch { @canceled_until <= ticket }
   }
 
-  // Only `cancel` ends a command that's still in line.
-  claim every pub method except [submit, cancel] { @spares_line(old self) }
+  // Two batches are never joined, since a synchronization point can't lose its turn to be sent
+  // while any of its batch is open, or has been sent on this connection.
+  claim every entry in @waiting {
+    @is_open(entry.ticket) or not entry.is_sync_point or @has_nothing_to_end(entry)
+  }
+
+  // Only canceling ends a command that's still in line.
+  claim every pub method except [submit, cancel, cancel_batch] { @spares_line(old self) }
 
   // Only `receive` gives a command a reply.
   claim every pub method except [receive, next_event] {
@@ -337,6 +347,10 @@ pub fn Pipeline.next_to_send<Command: Owned + Copy, Kind: Owned, Reply: Owned>(
   if not @may_send(try @waiting.first()) { return none }
 
   // A mode change that was still in flight would have had no outcome taken, and so held this back.
+  prove every ahead in @in_flight {
+    not (@is_open(ahead.ticket) and @reported().has(ahead.ticket))
+  }
+
   prove every ahead in @in_flight { ahead.ticket < @waiting.items()[0].ticket }
   prove every ahead in @in_flight { ahead.travel == :pipelined }
 
@@ -464,6 +478,11 @@ pub fn Pipeline.receive<Command: Owned, Kind: Owned + Equal, Reply: Owned>(
       head.progress = progress
       @begun = head.batch
       @ledger.add_part(head.ticket, reply)
+
+      // The same commands are still in flight. Without this, the proof's search is long.
+      prove every at, entry in (old @in_flight).items() {
+        @in_flight.items()[at].ticket == entry.ticket
+      }
     }
     :completes => @finish_head(:answered(reply))
     :fails_command => @finish_head(:failed(reply))
@@ -569,6 +588,33 @@ pub fn Pipeline.cancel(edit self, ticket: Ticket) -> Cancellation {
 // connection. It's also refused if the synchronization point is waiting and any of the batch has
 // been sent on this connection, since the server would take the next batch as the rest of this one.
 pub fn Pipeline.cancel_batch(edit self, ticket: Ticket) -> Cancellation {
+  // Nothing moves in line.
+  claim identical(self, Pipeline {
+    ..old self,
+    ledger: @ledger,
+    abandoned: @abandoned,
+    canceled_until: @canceled_until,
+  })
+
+  // It cancels all that's left of the batch and nothing else, or it changes nothing.
+  spec chosen = old @ledger.batch_of(ticket)
+  claim if result == :canceled {
+    every other: Ticket {
+      @is_open(other) == ((old self).is_open(other) and @ledger.batch_of(other) != chosen)
+    }
+  } else {
+    identical(self, old self)
+  }
+
+  claim @ledger.only_adds(old @ledger, event => event.is_canceled())
+
+  // It's refused only where it has to be.
+  claim (result == :already_finished) == not (old self).is_open(ticket)
+  claim (result == :refused)
+    == ((old self).is_open(ticket)
+      and ((old self).has_mode_change_sent(chosen) or (old self).owes_sync_point(chosen)))
+
+  proof batches_are_in_order(self)
   batch = @ledger.open.get(ticket)?.batch else return :already_finished
   if @is_changing_mode(batch) or @is_half_sent(batch) { return :refused }
 
@@ -579,6 +625,10 @@ pub fn Pipeline.cancel_batch(edit self, ticket: Ticket) -> Cancellation {
 
   give_up_batch(@in_flight, batch, first, edit @ledger, edit @abandoned)
   give_up_batch(@waiting, batch, first, edit @ledger, edit @abandoned)
+  prove every other: Ticket {
+    @is_open(other) == ((old self).is_open(other) and @ledger.batch_of(other) != batch)
+  }
+
   :canceled
 }
 
@@ -677,11 +727,22 @@ pub fn Pipeline.suspend(edit self) {
 
   if @is_stopped or @is_suspended { return }
   cut = @batches_to_cut()
+
+  // A command that's out of tries is in flight, so its batch is cut.
+  prove every ticket, open in @ledger.open {
+    open.tries_left > 0 or (has_ticket(@in_flight.items(), ticket) and cut.has(open.batch))
+  }
+
   @is_suspended = true
   @is_skipping = false
   if cut.has(@batch) { @is_cutting = true }
   @abandoned.clear()
   move_to_front(edit @in_flight, edit @waiting)
+  prove is_in_order(@waiting.items())
+  prove every ticket: Ticket {
+    if @ledger.open.has(ticket) { has_ticket(@waiting.items(), ticket) }
+  }
+
   cut_batches(@waiting, cut, edit @ledger)
   @waiting.retain(entry => @ledger.open.has(entry.ticket))
   @ledger.carry_over()
@@ -705,12 +766,17 @@ fn Pipeline.may_send(self, entry: Entry<Kind>) -> Bool {
 
 // Whether this batch has a mode change in flight. Nothing is ever in flight behind one.
 fn Pipeline.is_changing_mode(self, batch: Batch) -> Bool {
+  claim result == @has_mode_change_sent(batch)
+
   @in_flight.last() is some(entry) and entry.batch == batch and entry.travel != :pipelined
 }
 
 // Whether some of this batch has been sent on this connection, and its synchronization point is
 // waiting.
 fn Pipeline.is_half_sent(self, batch: Batch) -> Bool {
+  claim result == @owes_sync_point(batch)
+
+  proof batches_are_in_order(self)
   @ledger.last_batch_sent == batch
     and @waiting.get(end_of_batch(@waiting, batch) - 1) is some(entry)
     and entry.batch == batch
@@ -719,6 +785,10 @@ fn Pipeline.is_half_sent(self, batch: Batch) -> Bool {
 
 // The number of entries that are in this batch or an earlier one.
 fn end_of_batch<Kind: Owned>(entries: Deque<Entry<Kind>>, batch: Batch) -> Int {
+  proved require is_in_batch_order(entries.items())
+  claim 0 <= result <= entries.size
+  claim every at, entry in entries.items() { (at < result) == (entry.batch <= batch) }
+
   entries.size.partition_point(at => entries[at].batch <= batch)
 }
 
@@ -730,8 +800,14 @@ fn give_up_batch<Command: Owned, Kind: Owned, Reply: Owned>(
   edit ledger: Ledger<Command, Reply>,
   edit abandoned: Set<Batch>,
 ) {
+  proved require is_in_order(entries.items()) and is_in_batch_order(entries.items())
+  proved require every entry in entries { entry.batch == ledger.batch_of(entry.ticket) }
+  claim gives_up(old ledger, ledger, entries.items(), first, batch)
+
   start = entries.size.partition_point(at => entries[at].ticket < first)
   for at in start..end_of_batch(entries, batch) {
+    invariant gives_up(old ledger, ledger, entries.items()[..at], first, batch)
+
     give_up(entries[at].ticket, edit ledger, edit abandoned)
   }
 }

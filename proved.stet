@@ -8,6 +8,7 @@ pub type Call =
   | next_to_send
   | receive(Int, Int)
   | cancel(Ticket)
+  | cancel_batch(Ticket)
   | next_event
   | disconnect
   | reconnect
@@ -31,6 +32,7 @@ pub fn make_calls(unsolicited: [Int], calls: [Call]) {
       :next_to_send => _ = line.next_to_send()
       :receive(kind, reply) => receive(edit line, kind, reply)
       :cancel(ticket) => _ = line.cancel(ticket)
+      :cancel_batch(ticket) => _ = line.cancel_batch(ticket)
       :next_event => _ = line.next_event()
       :disconnect => line.disconnect()
       :reconnect => line.reconnect()

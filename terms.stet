@@ -56,6 +56,38 @@ spec fn Pipeline.starts_batch(self, ticket: Ticket) -> Bool {
   Int(@ledger.batch_of(ticket)) == Int(ticket)
 }
 
+// Whether any command of this batch has been sent on this connection.
+spec fn Pipeline.has_sent_from(self, batch: Batch) -> Bool {
+  any ticket in @sent_here() { @ledger.batch_of(ticket) == batch }
+}
+
+// Whether each command before this one in its batch has its outcome, and wasn't sent on this
+// connection.
+spec fn Pipeline.has_nothing_to_end(self, entry: Entry<Kind>) -> Bool {
+  every ticket: Ticket {
+    if Int(entry.batch) <= Int(ticket) < Int(entry.ticket) {
+      not @is_open(ticket) and not @sent_here().has(ticket)
+    }
+  }
+}
+
+// Whether this batch has a mode change that was sent on this connection, and has no outcome yet.
+spec fn Pipeline.has_mode_change_sent(self, batch: Batch) -> Bool {
+  any ticket in @sent_here() {
+    @is_open(ticket) and @ledger.batch_of(ticket) == batch and @ledger.changes_mode(ticket)
+  }
+}
+
+// Whether the server has had some of this batch, and its synchronization point is still to be sent.
+spec fn Pipeline.owes_sync_point(self, batch: Batch) -> Bool {
+  @has_sent_from(batch) and any ticket: Ticket {
+    @is_open(ticket)
+      and @ledger.batch_of(ticket) == batch
+      and @ledger.is_sync_point(ticket)
+      and not @sent_here().has(ticket)
+  }
+}
+
 // Whether suspending has to cut this batch.
 spec fn Pipeline.must_cut(self, batch: Batch) -> Bool {
   @begun == batch or @abandoned.has(batch) or any entry in @in_flight {
@@ -79,6 +111,18 @@ spec fn Pipeline.next_in_line(self) -> Entry<Kind>? {
 spec fn is_in_order<Kind: Owned>(entries: [Entry<Kind>]) -> Bool {
   every later in 0..entries.size {
     every earlier in 0..later { entries[earlier].ticket < entries[later].ticket }
+  }
+}
+
+spec fn ends_with_newest(tickets: [Ticket]) -> Bool {
+  opaque
+
+  every ticket in tickets { ticket <= tickets[tickets.size - 1] }
+}
+
+spec fn is_in_batch_order<Kind: Owned>(entries: [Entry<Kind>]) -> Bool {
+  every later in 0..entries.size {
+    every earlier in 0..later { entries[earlier].batch <= entries[later].batch }
   }
 }
 
@@ -171,6 +215,26 @@ spec fn cuts<Command: Owned, Kind: Owned, Reply: Owned>(
     }
 }
 
+// Whether all that has happened to a ledger is that these entries were canceled, from the ticket
+// `first` to the end of this batch.
+spec fn gives_up<Command: Owned, Kind: Owned, Reply: Owned>(
+  before: Ledger<Command, Reply>,
+  after: Ledger<Command, Reply>,
+  entries: [Entry<Kind>],
+  first: Ticket,
+  batch: Batch,
+) -> Bool {
+  after.has_history_of(before)
+    and after.only_adds(before, event => event.is_canceled())
+    and every ticket: Ticket {
+      after.open.has(ticket)
+        == (before.open.has(ticket)
+          and not (has_ticket(entries, ticket)
+            and first <= ticket
+            and before.batch_of(ticket) <= batch))
+    }
+}
+
 // The event that gives a command this outcome.
 spec fn ending<Command: Owned, Reply: Owned>(
   ticket: Ticket,
@@ -204,5 +268,28 @@ spec fn ends_silent<Command: Owned, Kind: Owned, Reply: Owned>(
 ) -> Bool {
   event.is_unconfirmed() and any entry in entries {
     event.is_outcome_of(entry.ticket) and entry.shape.is_silent()
+  }
+}
+
+// The line is in the order of its tickets, and so of its batches.
+proof fn batches_are_in_order<Command: Owned, Kind: Owned, Reply: Owned>(
+  line: Pipeline<Command, Kind, Reply>,
+) {
+  spec ledger = line.ledger
+  claim is_in_batch_order(line.in_flight.items()) and is_in_batch_order(line.waiting.items())
+  claim every ticket: Ticket {
+    if 0 <= Int(ticket) < ledger.issued { Int(ledger.batch_of(ticket)) <= Int(ticket) }
+  }
+
+  claim every later: Ticket {
+    every earlier: Ticket {
+      if 0 <= Int(earlier) < Int(later) < ledger.issued {
+        if Int(earlier) < Int(ledger.batch_of(later)) {
+          ledger.batch_of(earlier) < ledger.batch_of(later)
+        } else {
+          ledger.batch_of(earlier) == ledger.batch_of(later) and not ledger.is_sync_point(earlier)
+        }
+      }
+    }
   }
 }
