@@ -59,6 +59,7 @@ assumes that the server offers PIPELINING, which a real client has to check in E
 | `receive(kind, reply)` | Takes in one reply. |
 | `next_event()` | Returns the oldest part, outcome, unsolicited message or unexpected reply. |
 | `cancel(ticket)` | Gives a command its outcome now. It returns `canceled`, `already_finished` or `refused`. |
+| `cancel_batch(ticket)` | Does that for all that's left of the command's batch, or for none of it, with the same results. See "Canceling". |
 | `disconnect()` | Stops the pipeline, and gives every command its outcome. |
 | `reconnect()` | Does the same, and starts again for a new connection, with a new batch and no suspension. Old tickets stay harmless, which they wouldn't with a new pipeline. Take the old connection's events before you open the new one. |
 | `suspend()`, `resume()` | Keep the batches that can safely go on a new connection, and then go on sending. See "Recovering from a lost connection". |
@@ -127,7 +128,7 @@ that outcome, the commands behind it go out in the old mode, unless you cancel t
 
 If the server asks for more partway through, as DATA and AUTH do, put that prompt in the shape, and
 write your response yourself when it comes as a part. Once a mode change is sent on this connection,
-`cancel` refuses it, and the way to give up is `disconnect`.
+`cancel` and `cancel_batch` refuse it, and the way to give up is `disconnect`.
 
 Before you take STARTTLS's outcome, pass in every reply that you've already read, and throw away any
 bytes that are left over. A forged reply then stops the pipeline. If it stayed in your buffer, it would
@@ -136,13 +137,74 @@ answer the first encrypted command.
 ## Batches
 A batch ends at a command that's submitted with `is_sync_point: true`. A `:skips_batch` error skips
 every command up to that one, including those that you submit later. So end the failed batch before you
-retry its commands. A synchronization point can't be canceled until it's sent on this connection, unless
-it's the only command that was submitted to its batch. Canceling any other command leaves the rest of its
-batch to run.
+retry its commands.
 
 If the synchronization point itself gets such an error, it fails with that reply, and nothing is
 skipped. If your server still closes the answer after the error, use `:finishes_answer`. PostgreSQL's
 Sync is `Shape.one([:ready]).or_error([:error], :finishes_answer)`.
+
+## Canceling
+`cancel` gives up on one command, and leaves the rest of its batch to run. It refuses a synchronization
+point until that's sent on this connection, unless it's the only command that was submitted to its batch.
+
+`cancel_batch` takes the ticket of any command that has no outcome, and gives up on all that's left of its
+batch, oldest first, including the synchronization point. Each command is `withdrawn` if it was never
+sent, and `abandoned` if it was. None is sent afterward, and the answers that are still due are swallowed.
+
+```stet
+import local/pipeline { Pipeline, Shape, Ticket }
+
+type Kind = ok | error
+type Line = Pipeline<Text, Kind, Text>
+
+const simple: Shape<Kind> = Shape<Kind>.one([:ok]).or_error([:error])
+
+// Returns the ticket of EXEC, which has no outcome for as long as the transaction is going.
+fn submit_transaction(edit line: Line, command: Str) -> Ticket {
+  line.submit("MULTI", simple)
+  line.submit(command, simple)
+  line.submit("EXEC", simple, is_sync_point: true)
+}
+
+fn main() {
+  var line = Line.new()
+  first = submit_transaction(edit line, "INCR a")
+  second = submit_transaction(edit line, "INCR b")
+  lookup = line.submit("GET c", simple, is_sync_point: true)
+  if line.next_to_send() is some(outgoing) { Console.print("write {outgoing.command}") }
+
+  Console.print("first: {line.cancel_batch(first)}")  // Its MULTI has gone out.
+  Console.print("second: {line.cancel_batch(second)}")
+  Console.print("lookup: {line.cancel(lookup)}")
+  while line.next_to_send() is some(outgoing) { Console.print("write {outgoing.command}") }
+  while line.next_event() is some(event) {
+    if event is :finished(finished) { Console.print("{finished.command}: {finished.outcome}") }
+  }
+}
+```
+```text
+write MULTI
+first: refused
+second: canceled
+lookup: canceled
+write INCR a
+write EXEC
+MULTI: withdrawn
+INCR b: withdrawn
+EXEC: withdrawn
+GET c: withdrawn
+```
+- It's `refused` for a batch that's half sent: some of it has gone out on this connection, even if that's
+  been answered, and its synchronization point is waiting. The server would take the next batch as the
+  rest of this one. Let it run, or give up the connection. It's also refused while one of the batch's
+  mode changes is in flight.
+- It's `already_finished` if the ticket has its outcome, even if others in its batch don't. So keep the
+  synchronization point's ticket.
+- Nothing is taken back from the server, so a transaction whose EXEC has been sent may still run.
+- It covers only what has been submitted. If the batch hasn't been ended, later commands join it as usual.
+  So if its MULTI has gone out, end it with DISCARD.
+- It works while the pipeline is suspended. It finds the batch by a binary search, so a short batch is
+  quick to cancel in any line.
 
 ## Recovering from a lost connection
 When the connection is lost, call `suspend` in place of `disconnect`. Each batch, with its
@@ -250,6 +312,9 @@ These hold for any calls in any order.
   is `answered` only if its answer reached its end with no error, and `failed` only if it had one.
 - **Canceling** moves nothing in line, and what's in flight after a reply doesn't depend on what was
   canceled. The outcome is `abandoned` if the command was ever sent, and `withdrawn` if it wasn't.
+- **Canceling a batch** gives one of those two outcomes to each of its commands that had none, and to no
+  other, or else changes nothing. It's `refused` or `already_finished` in just the cases that "Canceling"
+  lists.
 - **Modes.** Nothing that was submitted after a mode change is sent until its outcome is taken, even if
   the mode change was never sent. Nothing is in flight ahead of a command that travels alone, and
   nothing else but a suspension holds a command back.
@@ -262,10 +327,10 @@ These hold for any calls in any order.
 - **Batches.** A batch's error skips every command before the next synchronization point, including
   those submitted later unless the batch is cut first, and no other command is ever `skipped`. It's the
   last reply that its command takes, even at a synchronization point, where it skips nothing. A
-  synchronization point keeps its turn to be sent unless the pipeline stops, its batch is cut, or it's a
-  batch by itself and is canceled.
+  synchronization point keeps its turn to be sent unless the pipeline stops, its batch is cut, or it's
+  canceled with none of its batch sent on this connection or left to send.
 - **Sending.** On each connection, commands are sent in order, and none twice. None is sent more times
-  than its tries. Only a silent one is `unconfirmed`.
+  than its tries, or after it has its outcome. Only a silent one is `unconfirmed`.
 - **Suspending** gives the same fate to all of a batch's commands that have no outcome: they all end as at
   a disconnection, or they all wait again, in their order and as they were submitted. What's submitted to
   a cut batch is `unsent`. A batch is cut if one of its commands in flight is abandoned, partway through a
@@ -294,11 +359,12 @@ simulated server that marks each reply with its cause. Only they show that:
 - suspending cuts just the batches that it should, going by the replies and outcomes that their commands
   have had, so that the server never gets part of a batch without the rest, or two batches as one
 - `then` and `or_error` accept every set of rules that don't conflict
-- outcomes that come together, as at a disconnection, come oldest first
+- outcomes that come together, as at a disconnection or when a batch is canceled, come oldest first
 - `in_flight_count`, the defaults of optional arguments and the way that an outcome prints are right
 - the demo delivers each body whole and to its own recipients, against a fake mail server
 - the examples above print what they show from a project that imports the package
 - a million commands can be in flight at once, and can be carried and answered within five seconds
+- half of 300,000 batches of three can be canceled, and the rest answered, within five seconds
 - a shape of 100,000 pieces with the same error rule is built and answered within a second
 
 Four limits are checked on every call, with a panic: that `or_error`'s shape isn't silent, that `tries`
