@@ -310,14 +310,15 @@ These hold for any calls in any order.
   another. If that command was canceled, it's swallowed.
 - **Shapes.** The functions that build them, and each kind of error, do what "Shapes" says. A command
   is `answered` only if its answer reached its end with no error, and `failed` only if it had one.
-- **Canceling** moves nothing in line, and what's in flight after a reply doesn't depend on what was
-  canceled. The outcome is `abandoned` if the command was ever sent, and `withdrawn` if it wasn't.
+- **Canceling** never shifts a reply onto another command. The outcome is `abandoned` if the command was
+  ever sent, and `withdrawn` if it wasn't. A waiting synchronization point can't be canceled if any of
+  its batch has been sent on this connection, or would be left to send.
 - **Canceling a batch** gives one of those two outcomes to each of its commands that had none, and to no
   other, or else changes nothing. It's `refused` or `already_finished` in just the cases that "Canceling"
   lists.
 - **Modes.** Nothing that was submitted after a mode change is sent until its outcome is taken, even if
-  the mode change was never sent. Nothing is in flight ahead of a command that travels alone, and
-  nothing else but a suspension holds a command back.
+  the mode change was never sent. Nothing is in flight ahead of a command that travels alone. Only
+  those two rules and a suspension hold back the next command in line.
 - **Other replies.** One that doesn't fit is passed on as `unsolicited` if its kind was given to `new`.
   Any other stops the pipeline, and is reported after the outcomes as `unexpected`. No other reply stops
   it. A stopped or suspended pipeline sends nothing, and ignores replies.
@@ -327,25 +328,25 @@ These hold for any calls in any order.
 - **Batches.** A batch's error skips every command before the next synchronization point, including
   those submitted later unless the batch is cut first, and no other command is ever `skipped`. It's the
   last reply that its command takes, even at a synchronization point, where it skips nothing. A
-  synchronization point keeps its turn to be sent unless the pipeline stops, its batch is cut, or it's
-  canceled with none of its batch sent on this connection or left to send.
+  synchronization point keeps its turn to be sent unless it's canceled, its batch is cut or the pipeline
+  stops.
 - **Sending.** On each connection, commands are sent in order, and none twice. None is sent more times
   than its tries, or after it has its outcome. Only a silent one is `unconfirmed`.
-- **Suspending** gives the same fate to all of a batch's commands that have no outcome: they all end as at
-  a disconnection, or they all wait again, in their order and as they were submitted. What's submitted to
-  a cut batch is `unsent`. A batch is cut if one of its commands in flight is abandoned, partway through a
-  shape's stages or out of tries. That it's also cut after any other reply or outcome is only tested.
+- **Suspending** carries or cuts all that's left of a batch together. Carried commands wait again, in their
+  order and as they were submitted. Cut ones end as at a disconnection, and what's submitted to their
+  batch later is `unsent`. A batch is cut if one of its commands in flight is abandoned or out of tries.
+  Which other batches are cut is only tested, even for one that has had part of an answer.
 - **Earlier connections.** A command that was sent and then carried is never `unsent`, `withdrawn` or
   `skipped`.
 - **No stalls.** When it isn't suspended, and there's nothing to send, no event to take and nothing in
   flight, every outcome has been taken. The oldest command in flight is never a silent one.
 - **No panics.** A pipeline's calls all return, and none fails an internal check. This leaves out
-  running out of memory, of tickets (2^56), or of room for commands whose outcomes haven't been taken
-  (2^32 - 1).
+  breaking one of the four limits at the end of this page, such as `tries: 0`. It also leaves out running
+  out of memory, of tickets (2^56), or of room for commands whose outcomes haven't been taken (2^32 - 1).
 
 Where the proofs stop:
-- The code is generic, and they're checked for Int commands, kinds and replies, and for the types of
-  the demo and the programs in test/, in the calls that those make. The last one above is for Int alone.
+- The code is generic, and they're checked for sample types and not for yours. The samples are Int, and
+  the types that the demo and the programs in test/ use. "No panics" is checked for Int alone.
 - They're about the package, and not your server. `skipped` means that a command didn't run only if
   the server really does skip a batch after that error.
 - Nothing can check that your shapes are true to your server: if it leaves out an answer and the next
@@ -356,8 +357,9 @@ The tests compare the package with a plain model, play answers to generated shap
 simulated server that marks each reply with its cause. Only they show that:
 - the outcomes match what such a server really ran, and no command is left waiting while it keeps
   answering
-- suspending cuts just the batches that it should, going by the replies and outcomes that their commands
-  have had, so that the server never gets part of a batch without the rest, or two batches as one
+- suspending cuts each batch that has had a reply, or an outcome other than `withdrawn`, so that a new
+  connection never gets the end of a batch without its start, or two batches as one
+- suspending carries every batch that "Recovering from a lost connection" says it does
 - `then` and `or_error` accept every set of rules that don't conflict
 - outcomes that come together, as at a disconnection or when a batch is canceled, come oldest first
 - `in_flight_count`, the defaults of optional arguments and the way that an outcome prints are right
