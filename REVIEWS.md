@@ -40,3 +40,55 @@ I saw each of these. All but the last are as README.md or NOTES.md says, but cou
 7. **Withdrawn commands keep their memory while the line can't move.** Submitting and canceling ten million
    commands, and taking each outcome, used 2 GB while the pipeline was suspended, and the same behind a mode
    change that hadn't been answered. That's about 200 bytes for each caller that times out in an outage.
+
+## 2027-01-07, a second look at the same code
+I looked where the review above didn't: at shapes, the user's own types, real protocols' traffic, and other
+costs. Its bug and its seven points still stand, since the code hasn't changed.
+- I wrote a new model of README.md and NOTES.md, and compared every result and event with an importing
+  program's, over 60,000 runs and 7.6 million calls. The shapes were joined at random, with kinds that were
+  at once parts, ends, errors and unsolicited, and with empty lists and the largest tries. None differed.
+- Floats with NaN, optionals, empty records, sets and trees worked as commands, kinds or replies, as did a
+  reply that can't be copied. `stet release` passed for the package and an importer, and so did
+  `stet prove deps`.
+- Nothing was slow among a million mode changes, failed commands or silent ones, a million reconnections or
+  suspensions of a short line that had been long, and commands of 50 MB. Fifty million commands through a
+  window of 16 took 6 s and 13 MB.
+- I gave the demo multiline, blank, non-ASCII, repeated and missing replies, no recipients, and bodies that
+  look like replies. I used no real server.
+
+### Bug
+**A reply that's forged behind STARTTLS doesn't stop the pipeline if it's of an unsolicited kind.**
+- Input: make a pipeline with `unsolicited: [:untagged]`, as for IMAP. Submit STARTTLS with `:alone`, and then
+  LOGIN, each with `Shape.one([:ok]).or_error([:error])`, and send. As "Changing the mode" in README.md says
+  to, pass in all that was read in the clear before taking any event: `receive(:ok, "OK begin TLS")`, and then
+  an attacker's `receive(:untagged, "* OK [ALERT] forged")`.
+- Right answer: that section says "A forged reply then stops the pipeline", with no exception, and a user
+  relies on it to keep injected text out of an encrypted session.
+- What it did: `is_stopped` stayed false, and LOGIN was sent. The forged line came as `unsolicited` *after*
+  STARTTLS's outcome, which is when the user starts TLS, so it looks just like a message that came encrypted.
+  It answered no command. "Shapes" and "Other replies" in README.md do say that such a kind is passed on, so
+  the page contradicts itself.
+
+### For the owner to decide
+I saw each of these. They're numbered on from the list above.
+
+8. **A mail's own text can answer the next command.** Build RETR as README.md's table suggests:
+   `Shape.one([:ok]).or_error([:error]).then(Shape.many([:line], until: [:dot]))`, and classify each line by
+   how it starts. Send two, and let the first mail have a line `-ERR quoted` and then `+OK quoted`. RETR 1 is
+   `failed`, and RETR 2 is `answered` with the rest of mail 1, before the pipeline stops. Listing `:ok` and
+   `:error` as parts too gives the right answers. README.md doesn't mention that, and no call tells a
+   classifier which stage is due.
+9. **The demo can send a message to the last one's recipients.** If DATA is refused, and the server then
+   answers the next RSET with 451 and keeps its envelope, the demo writes the body though RSET and MAIL both
+   failed. "Secret", for cy alone, went to bo and cy. RFC 5321 says that RSET must succeed, so this takes a
+   faulty server, but the demo is offered as a client to start from.
+10. **One pipeline's ticket cancels another's command.** README.md has the handshake run on a second pipeline
+    of the same type, and both count from 0. Giving AUTH's ticket to the main line's `cancel` returned
+    `canceled`, and withdrew an unrelated SET.
+11. **A prompt can outlive its connection.** If DATA's 354 hasn't been taken at `suspend`, it still comes as a
+    part after `resume`, ahead of `may_have_run`. A loop that answers prompts would write the body on the new
+    connection, as commands. README.md says to take the old events first for `reconnect`, but for `suspend`
+    only its example does so.
+12. **A shape with many kinds costs far more memory than README.md says.** A million commands that share one
+    shape, with the codes 400 to 599 as its errors, took 2.3 GB, where it says about 380 bytes each.
+    `Shape.exactly(1_000_000, kinds)` with 100 kinds took 840 MB, where it says about 60 bytes a reply.
