@@ -1,10 +1,7 @@
 # Notes
 
 ## Open questions about the spec
-- Should there be a way to give up on a batch that's half sent, such as a transaction whose MULTI has gone
-  out and whose EXEC is waiting? The server would take the next batch as the rest of it, so `cancel_batch`
-  refuses (rule 15). Doing more would take a command to send in place of the synchronization point, such
-  as DISCARD.
+None.
 
 ## Rules that must always hold
 1. Every command gets exactly one outcome, even if the pipeline stops, and none is sent after it has one.
