@@ -1,5 +1,5 @@
-import pipeline { Shape }
-import ./helpers { Kind, batched, events, new_line, rows, sent, simple, sync }
+import pipeline { Shape, Travel }
+import ./helpers { Kind, Line, batched, events, new_line, rows, sent, silent, simple, sync }
 
 test "a command that travels alone has nothing ahead of it or behind it" {
   var line = new_line()
@@ -59,6 +59,78 @@ test "a reply that's smuggled in behind a mode change answers nothing" {
   line.receive(:ok, "go")
   line.receive(:ok, "forged")
   expect events(edit line) == ["STARTTLS answered go", "password unsent", "unexpected forged"]
+}
+
+// STARTTLS has been sent, and LOGIN is behind it.
+fn starting_tls(shape: Shape<Kind> = simple, travel: Travel = :alone) -> Line {
+  var line = new_line()
+  line.submit("STARTTLS", shape, travel, is_sync_point: true)
+  line.submit("LOGIN", simple, is_sync_point: true)
+  expect sent(edit line) == ["STARTTLS"]
+  line
+}
+
+test "a notice that's forged behind STARTTLS stops the pipeline" {
+  (shape, outcome) = each((simple, "answered begin"), (silent, "unconfirmed"))
+  var line = starting_tls(shape)
+  if not shape.is_silent() { line.receive(:ok, "begin") }
+  line.receive(:notice, "forged")
+  expect line.is_stopped
+  expect events(edit line) == ["STARTTLS {outcome}", "LOGIN unsent", "unexpected forged"]
+  expect sent(edit line) == []
+}
+
+test "taking an earlier event doesn't let a forged notice through" {
+  var line = starting_tls()
+  line.receive(:notice, "early")
+  line.receive(:ok, "begin")
+  expect line.next_event() == :unsolicited("early")
+  line.receive(:notice, "forged")
+  expect events(edit line) == ["STARTTLS answered begin", "LOGIN unsent", "unexpected forged"]
+}
+
+test "a notice is passed on before STARTTLS's answer, and after its outcome is taken" {
+  var line = starting_tls()
+  line.receive(:notice, "before")
+  line.receive(:ok, "begin")
+  expect events(edit line) == ["unsolicited before", "STARTTLS answered begin"]
+  line.receive(:notice, "after")
+  expect events(edit line) == ["unsolicited after"] and sent(edit line) == ["LOGIN"]
+}
+
+test "a notice is passed on behind a mode change that failed" {
+  var line = starting_tls()
+  line.receive(:error, "no")
+  line.receive(:notice, "n")
+  expect events(edit line) == ["STARTTLS failed no", "unsolicited n"]
+  expect sent(edit line) == ["LOGIN"]
+}
+
+test "a notice is passed on behind a mode change that travels last" {
+  var line = starting_tls(travel: :last)
+  line.receive(:ok, "begin")
+  line.receive(:notice, "n")
+  expect events(edit line) == ["STARTTLS answered begin", "unsolicited n"]
+  expect sent(edit line) == ["LOGIN"]
+}
+
+test "a notice is passed on if STARTTLS was answered before a suspension" {
+  var line = starting_tls()
+  line.receive(:ok, "begin")
+  line.suspend()
+  line.resume()
+  line.receive(:notice, "n")
+  expect events(edit line) == ["STARTTLS answered begin", "unsolicited n"]
+  expect sent(edit line) == ["LOGIN"]
+}
+
+test "a notice is passed on if STARTTLS was answered before a reconnection" {
+  var line = starting_tls()
+  line.receive(:ok, "begin")
+  line.reconnect()
+  line.receive(:notice, "n")
+  expect events(edit line) == ["STARTTLS answered begin", "LOGIN unsent", "unsolicited n"]
+  expect not line.is_stopped
 }
 
 test "a command that travels alone waits for an abandoned one's answer" {
