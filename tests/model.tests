@@ -44,6 +44,8 @@ data Record {
   is_due: Bool = false,
   has_outcome: Bool = false,
   is_withdrawn: Bool = false,
+  // It was answered or unconfirmed, on a connection that's still up.
+  has_succeeded_here: Bool = false,
   is_reported: Bool = false,
   replies: List<Kind> = [],
 }
@@ -68,6 +70,7 @@ fn Model.finish(edit self, at: Int, outcome: Outcome<Int>) {
   if @records[at].has_outcome { return }
   @records[at].has_outcome = true
   @records[at].is_withdrawn = outcome is :withdrawn
+  @records[at].has_succeeded_here = outcome is :answered(_) | :unconfirmed
   @events.push(:finished(Finished { ticket: Ticket(at), command: at, outcome }))
 }
 
@@ -111,11 +114,18 @@ fn Model.effect_of(self, kind: Kind) -> Effect {
   effect(record.order.verb, kind, not record.replies.is_empty(), record.order.is_sync_point)
 }
 
+// Whether a command that travels alone has succeeded on this connection, and the user doesn't know.
+fn Model.is_between_modes(self) -> Bool {
+  @records.any(record => {
+    record.order.travel == :alone and record.has_succeeded_here and not record.is_reported
+  })
+}
+
 fn Model.receive(edit self, kind: Kind, reply: Int) {
   if @is_stopped or @is_suspended { return }
-  if kind == :notice { return @events.push(:unsolicited(reply)) }
+  if kind == :notice and not @is_between_modes() { return @events.push(:unsolicited(reply)) }
   found = @effect_of(kind)
-  if found == :misfit {
+  if found == :misfit or @is_between_modes() {
     @disconnect()
     return @events.push(:unexpected(reply))
   }
@@ -167,6 +177,7 @@ fn Model.disconnect(edit self) {
   @is_stopped = true
   @is_suspended = false
   @batch_failed_at = none
+  for edit record in @records { record.has_succeeded_here = false }
   @tidy()
 }
 
@@ -183,6 +194,7 @@ fn Model.suspend(edit self) {
   @connection += 1
   for edit record in @records {
     record.is_due = false
+    record.has_succeeded_here = false
     if not can_be_carried(record) { @cut_batches.add(record.batch) }
   }
 
