@@ -35,6 +35,8 @@ None.
     refused if what's left has a mode change that has been sent on this connection. It's also refused if
     the synchronization point is waiting and any of the batch has been sent on this connection, even a
     command that has its outcome, since dropping it would join two batches.
+16. From when a command that travels alone is answered or unconfirmed until the user takes that outcome, any
+    reply on the same connection stops the pipeline, and is delivered as nothing but `unexpected`.
 
 ## Other rules
 - Replies that come after the pipeline has stopped are dropped, even unsolicited ones.

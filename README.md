@@ -99,7 +99,8 @@ points in an answer, classify it as two kinds. The check is a loop, so `stet che
 
 A reply is tried against the oldest command in flight: as an end, as a part, and then as an error.
 Failing that, it has to be of an unsolicited kind. Otherwise it stops the pipeline as a disconnection
-would, and is reported after the outcomes as `unexpected`.
+would, and is reported after the outcomes as `unexpected`. Just after a command that travels alone, even an
+unsolicited kind does that, as "Changing the mode" says.
 
 ## Outcomes
 Each outcome comes with its ticket and its command, which you can submit again. It prints as its
@@ -130,9 +131,16 @@ If the server asks for more partway through, as DATA and AUTH do, put that promp
 write your response yourself when it comes as a part. Once a mode change is sent on this connection,
 `cancel` and `cancel_batch` refuse it, and the way to give up is `disconnect`.
 
-Before you take STARTTLS's outcome, pass in every reply that you've already read, and throw away any
-bytes that are left over. A forged reply then stops the pipeline. If it stayed in your buffer, it would
-answer the first encrypted command.
+**From when a command that travels alone is `answered` or `unconfirmed` until you take that outcome, any
+reply on the same connection stops the pipeline, and is reported as `unexpected`.** That includes an
+unsolicited kind, since nobody can tell a forged message from a true one. The rule doesn't cover a command
+that failed or that travels last, nor the new connection after `suspend` or `reconnect`.
+- STARTTLS must travel alone to get this protection. Before you take its outcome, pass in every reply that
+  you've already read, and throw away any bytes that are left over. A forged reply then stops the pipeline.
+  If it stayed in your buffer, it would pass for an encrypted one.
+- After any other command that travels alone, a true message would stop the pipeline needlessly. To avoid
+  that, take all the events before you pass in each reply, as the demo does. Or submit the command with
+  `:last`, if it may follow others.
 
 ## Batches
 A batch ends at a command that's submitted with `is_sync_point: true`. A `:skips_batch` error skips
@@ -319,9 +327,12 @@ These hold for any calls in any order.
 - **Modes.** Nothing that was submitted after a mode change is sent until its outcome is taken, even if
   the mode change was never sent. Nothing is in flight ahead of a command that travels alone. Only
   those two rules and a suspension hold back the next command in line.
-- **Other replies.** One that doesn't fit is passed on as `unsolicited` if its kind was given to `new`.
-  Any other stops the pipeline, and is reported after the outcomes as `unexpected`. No other reply stops
-  it. A stopped or suspended pipeline sends nothing, and ignores replies.
+- **Forged replies.** From when a command that travels alone is `answered` or `unconfirmed` until that
+  outcome is taken, any reply on the same connection stops the pipeline, and is delivered only as
+  `unexpected`.
+- **Other replies.** At any other time, one that doesn't fit is passed on as `unsolicited` if its kind was
+  given to `new`. Any other stops the pipeline, and is reported after the outcomes as `unexpected`. No other
+  reply stops it. A stopped or suspended pipeline sends nothing, and ignores replies.
 - **Stopping** ends each command that had no outcome as `may_have_run` if it was ever sent, and as
   `unsent` if it wasn't. So does `reconnect`, which leaves nothing in line to take the new connection's replies.
   A command that's `unsent` or `withdrawn` is never sent.

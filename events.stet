@@ -54,8 +54,8 @@ pub type Event<Command: Owned, Reply: Owned> =
   | finished(Finished<Command, Reply>)
   // A message that answers no command.
   | unsolicited(Reply)
-  // The reply that fit no shape and stopped the pipeline. It follows the outcomes of the commands
-  // that it cut off.
+  // The reply that stopped the pipeline, because it fit no shape or came too soon after a command
+  // that travels alone. It follows the outcomes of the commands that it cut off.
   | unexpected(Reply)
 
 // A command that the user has to write to the connection now.

@@ -29,7 +29,8 @@ pub type Travel =
   | pipelined
   // It can follow other commands, but nothing is sent behind it until its outcome has been taken.
   | last
-  // Like `last`, and it also waits until every command ahead of it has been answered.
+  // Like `last`, and it also waits until every command ahead of it has been answered. Once it has
+  // succeeded, any reply stops the pipeline until its outcome has been taken.
   | alone
 
 // What came of a call to `cancel` or `cancel_batch`. Only `canceled` changes anything.
@@ -70,6 +71,9 @@ pub type Pipeline<Command: Owned, Kind: Owned, Reply: Owned> {
   // The batches of the commands that were abandoned while they waited to be sent again, since the
   // last suspension. Their entries may be dropped before the next one, which has to cut them.
   abandoned: Set<Batch> = Set(),
+  // A command that travels alone, from when it succeeds on this connection until its outcome is
+  // taken. The server has changed its mode by then, and the user hasn't.
+  switching: Ticket? = none,
   pub readonly is_suspended: Bool = false,
   pub readonly is_stopped: Bool = false,
 }
@@ -150,6 +154,24 @@ pub type Pipeline<Command: Owned, Kind: Owned, Reply: Owned> {
         and @is_open(entry.ticket)
     }
   }
+
+  // No reply is due while the user has yet to switch modes.
+  claim if @switching is some(ticket) {
+    @in_flight.is_empty()
+      and not (@is_stopped or @is_suspended)
+      and @sent_here().has(ticket)
+      and @ledger.changes_mode(ticket)
+      and not @reported().has(ticket)
+  }
+
+  claim every pub method except [
+    next_to_send,
+    receive,
+    next_event,
+    disconnect,
+    reconnect,
+    suspend,
+  ] { @switching == old @switching }
 
   // The user is never left waiting for a reply to a command that gets none. Helpers break this
   // partway through a call, so it's claimed of `new` and of the public methods.
@@ -339,6 +361,16 @@ pub fn Pipeline.next_to_send<Command: Owned + Copy, Kind: Owned, Reply: Owned>(
     }
   }
 
+  // A silent command that travels alone succeeds as it's sent.
+  claim if result is not none
+      and (old self).next_in_line() is some(entry)
+      and entry.travel == :alone
+      and entry.shape.is_silent() {
+    @switching == entry.ticket
+  } else {
+    @switching == old @switching
+  }
+
   // Sending ends no command but a silent one.
   claim @ledger.only_adds(old @ledger, event => ends_silent(event, (old self).line()))
 
@@ -363,22 +395,30 @@ pub fn Pipeline.next_to_send<Command: Owned + Copy, Kind: Owned, Reply: Owned>(
 }
 
 // Takes in the next reply from the connection. It's ignored if the pipeline has stopped or is
-// suspended.
+// suspended. Between the success of a command that travels alone and the taking of its outcome, any
+// reply is unexpected.
 pub fn Pipeline.receive<Command: Owned, Kind: Owned + Equal, Reply: Owned>(
   edit self,
   kind: Kind,
   take reply: Reply,
 ) {
   claim if old @is_stopped or old @is_suspended { identical(self, old self) }
+  spec may_be_unsolicited = (old @unsolicited).has(kind) and old @switching is none
   claim @is_stopped
     == (old @is_stopped
-      or not (old @is_suspended or (old self).expects(kind) or @unsolicited.has(kind)))
+      or not (old @is_suspended or (old self).expects(kind) or may_be_unsolicited))
+
+  // What was sent in the old mode can't pass for something that was sent in the new one.
+  claim if old @switching is not none {
+    @is_stopped
+      and @ledger.only_adds(old @ledger, event => event.is_cut_off() or event is :unexpected(_))
+  }
 
   // An unsolicited message is passed on, and changes nothing else.
   claim if not old @is_stopped
       and not old @is_suspended
       and not (old self).expects(kind)
-      and @unsolicited.has(kind) {
+      and may_be_unsolicited {
     identical(self, Pipeline { ..old self, ledger: @ledger })
       and identical(@ledger.open, old @ledger.open)
       and identical(@events(), (old self).events() + [:unsolicited(old reply)])
@@ -424,6 +464,15 @@ pub fn Pipeline.receive<Command: Owned, Kind: Owned + Equal, Reply: Owned>(
       @in_flight.items(),
       after_reply(old @in_flight.items(), head.shape.fit(head.progress, kind, head.is_sync_point)),
     )
+  }
+
+  // Only the success of a command that travels alone shuts out later replies, and it always does.
+  claim if first is some(head)
+      and head.travel == :alone
+      and head.shape.fit(head.progress, kind, head.is_sync_point) is :completes {
+    @switching == head.ticket
+  } else {
+    @switching is none
   }
 
   // A batch error is the last reply that its command takes, wherever that is in its batch.
@@ -661,7 +710,16 @@ pub fn Pipeline.next_event(edit self) -> Event<Command, Reply>? {
     }
   }
 
-  @ledger.next_event()
+  // Replies are shut out until that very outcome is taken.
+  claim if result is some(:finished(finished)) and old @switching == finished.ticket {
+    @switching is none
+  } else {
+    @switching == old @switching
+  }
+
+  event = try @ledger.next_event()
+  if event is :finished(finished) and @switching == finished.ticket { @switching = none }
+  event
 }
 
 // Stops the pipeline because its connection is gone. Each command that has no outcome yet ends as
@@ -673,6 +731,7 @@ pub fn Pipeline.disconnect(edit self) {
   @is_suspended = false
   @is_skipping = false
   @is_cutting = false
+  @switching = none
   @abandoned.clear()
   @waiting.clear()
   @in_flight.clear()
@@ -735,6 +794,7 @@ pub fn Pipeline.suspend(edit self) {
 
   @is_suspended = true
   @is_skipping = false
+  @switching = none
   if cut.has(@batch) { @is_cutting = true }
   @abandoned.clear()
   move_to_front(edit @in_flight, edit @waiting)
@@ -887,6 +947,7 @@ fn Pipeline.finish_head(edit self, take outcome: Outcome<Reply>) {
 
   head = @in_flight.pop_front() else panic("the caller has just looked at the first command")
   @begun = head.batch
+  if head.travel == :alone and outcome is :answered(_) | :unconfirmed { @switching = head.ticket }
   @ledger.finish(head.ticket, outcome)
 }
 
@@ -905,7 +966,16 @@ fn Pipeline.pass_silent_commands(edit self) {
     in_flight: @in_flight,
     ledger: @ledger,
     begun: @begun,
+    switching: @switching,
   })
+
+  claim if old @in_flight.items().first() is some(head)
+      and head.travel == :alone
+      and head.shape.is_silent() {
+    @switching == head.ticket
+  } else {
+    @switching == old @switching
+  }
 
   claim @ledger.only_adds(old @ledger, event => ends_silent(event, old @in_flight.items()))
 
@@ -958,9 +1028,10 @@ fn Pipeline.receive_unclaimed<Command: Owned, Kind: Owned + Equal, Reply: Owned>
   kind: Kind,
   take reply: Reply,
 ) {
-  if @unsolicited.has(kind) { return @ledger.add_unsolicited(reply) }
+  if @unsolicited.has(kind) and @switching is none { return @ledger.add_unsolicited(reply) }
 
-  // We've lost our place in the stream, so any later reply could go to the wrong command.
+  // Either it may be forged, or we've lost our place in the stream, and then any later reply could
+  // go to the wrong command.
   @disconnect()
   @ledger.add_unexpected(reply)
 }

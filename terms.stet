@@ -41,6 +41,7 @@ spec fn Pipeline.is_fresh(self) -> Bool {
     and not @is_stopped
     and not @is_cutting
     and not @is_suspended
+    and @switching is none
     and Int(@batch) == @ledger.issued
 }
 
