@@ -102,6 +102,58 @@ Failing that, it has to be of an unsolicited kind. Otherwise it stops the pipeli
 would, and is reported after the outcomes as `unexpected`. Just after a command that travels alone, even an
 unsolicited kind does that, as "Changing the mode" says.
 
+### An answer that holds other people's text
+```stet
+import local/pipeline { Pipeline, Shape }
+
+type Kind = ok | error | text | dot
+
+fn classify(line: Str) -> Kind {
+  if line == "." { return :dot }
+  if line.starts_with("+OK") { return :ok }
+  if line.starts_with("-ERR") { :error } else { :text }
+}
+
+const status: Shape<Kind> = Shape<Kind>.one([:ok]).or_error([:error])
+const retr: Shape<Kind> = status.then(Shape.many([:text], until: [:dot]))
+
+fn main() {
+  var pop = Pipeline<Text, Kind, Text>.new()
+  for number in 1..=3 { pop.submit("RETR {number}", retr) }
+  while pop.next_to_send() is some(outgoing) { Console.print("write {outgoing.command}") }
+
+  for line in ["+OK", "-ERR quoted", "+OK quoted", ".", "-ERR no such message", "+OK", "hello", "."] {
+    pop.receive(classify(line), line)
+  }
+
+  while pop.next_event() is some(event) {
+    match event {
+      :part(ticket, line) => Console.print("part of #{ticket}: {line}")
+      :finished(finished) => match finished.outcome {
+        :answered(line) | :failed(line) =>
+          Console.print("{finished.command}: {finished.outcome} with {line}")
+        else => Console.print("{finished.command}: {finished.outcome}")
+      }
+      :unsolicited(line) => Console.print("notice: {line}")
+      :unexpected(line) => Console.print("stopped by {line}")
+    }
+  }
+}
+```
+```text
+write RETR 1
+write RETR 2
+write RETR 3
+part of #0: +OK
+part of #0: -ERR quoted
+part of #0: +OK quoted
+RETR 1: answered with .
+RETR 2: failed with -ERR no such message
+part of #2: +OK
+part of #2: hello
+RETR 3: answered with .
+```
+
 ## Outcomes
 Each outcome comes with its ticket and its command, which you can submit again. It prints as its
 name alone.

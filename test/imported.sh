@@ -19,7 +19,7 @@ block() {
 stet new "$work/app" tool empty > /dev/null
 cd "$work/app"
 stet add "$package" local/pipeline > /dev/null
-for number in 1 2 3; do
+for number in 1 2 3 4; do
   block stet $number > src/main.stet
   block text $number > "$work/expected"
   stet run > "$work/printed"
