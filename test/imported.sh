@@ -25,3 +25,46 @@ for number in 1 2 3 4; do
   stet run > "$work/printed"
   diff "$work/expected" "$work/printed"
 done
+
+# The second example says that its RETR is right for any mail, so try it on generated ones.
+block stet 2 > src/main.stet
+cat > src/main.tests << 'END'
+import local/pipeline { Event, Finished, Outcome }
+
+table Start | text: Str {
+  nothing | ""
+  ok      | "+OK"
+  error   | "-ERR"
+  prompt  | "+ "
+  dot     | "."
+}
+
+data MailLine { start: Start, rest: Text }
+
+// A server adds a dot to a line that begins with one.
+fn as_sent(line: MailLine) -> Text {
+  text = "{line.start.text}{line.rest}"
+  if text.starts_with(".") { ".{text}" } else { text }
+}
+
+test "each RETR gets all of its own mail, or its error if there's none" (mails: List<List<MailLine>?>) {
+  var pop = Pipeline<Int, Kind, Text>.new()
+  tickets = List.filled_by(mails.size, number => pop.submit(number, retr))
+  while pop.next_to_send() is not none {}
+
+  var expected = List<Event<Int, Text>>()
+  for number, mail in mails {
+    parts: List<Text> = if mail is some(lines) { ["+OK"] + lines.map(as_sent) } else { [] }
+    last: Text = if mail is none { "-ERR no such message" } else { "." }
+    for line in parts + [last] { pop.receive(classify(line), line) }
+
+    outcome: Outcome<Text> = if mail is none { :failed(last) } else { :answered(last) }
+    for line in parts { expected.push(:part(tickets[number], line)) }
+    expected.push(:finished(Finished { ticket: tickets[number], command: number, outcome }))
+  }
+
+  for event in expected { expect pop.next_event() == event }
+  expect pop.next_event() is none and not pop.is_stopped
+}
+END
+stet test src/main.tests
