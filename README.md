@@ -82,7 +82,7 @@ long shape from its start, as `shape.then(piece)`, since `then` moves all of its
 | `Shape.many(parts, until: ends)` | any number of parts, and then an end | SMTP EHLO |
 | `Shape.exactly(count, kinds)` | a known number of replies | Redis SUBSCRIBE |
 | `Shape.silent()` | nothing, not even an error | PostgreSQL Flush |
-| `first.then(second)` | one shape and then another | POP3 RETR |
+| `first.then(second)` | one shape and then another | POP3 RETR, but see the trap below |
 | `shape.or_error(kinds)` | or an error, which ends it | SMTP RCPT |
 | `shape.or_error(kinds, :finishes_answer)` | or an error, and then the shape's last stage | PostgreSQL Query and Sync |
 | `shape.or_error(kinds, :skips_batch)` | or an error, which ends it and skips the rest of its batch | PostgreSQL Execute |
@@ -103,6 +103,14 @@ would, and is reported after the outcomes as `unexpected`. Just after a command 
 unsolicited kind does that, as "Changing the mode" says.
 
 ### An answer that holds other people's text
+**If you classify each line by how it starts, a mail's own text can answer the next command.** Say that POP3's
+RETR is an ok or an error, and then `Shape.many([:text], until: [:dot])`. The error applies to the whole
+answer, so a mail's line "-ERR quoted" fails the RETR, and its line "+OK quoted" begins the next one's answer.
+Anyone who sends you mail can do that.
+
+So list as parts all the kinds that a line of the text could be classified as, including errors and unsolicited
+kinds. A reply is tried as a part before either of those. This RETR is right for any mail:
+
 ```stet
 import local/pipeline { Pipeline, Shape }
 
@@ -115,7 +123,9 @@ fn classify(line: Str) -> Kind {
 }
 
 const status: Shape<Kind> = Shape<Kind>.one([:ok]).or_error([:error])
-const retr: Shape<Kind> = status.then(Shape.many([:text], until: [:dot]))
+
+// Once the mail has begun, every line but the dot is part of it, however it starts.
+const retr: Shape<Kind> = status.then(Shape.many([:text, :ok, :error], until: [:dot]))
 
 fn main() {
   var pop = Pipeline<Text, Kind, Text>.new()
@@ -153,6 +163,8 @@ part of #2: +OK
 part of #2: hello
 RETR 3: answered with .
 ```
+Split what you read only at CR LF, and classify each line just as it came. The server adds a dot to a mail's
+line that begins with one, so remove that from the part afterward. Otherwise a mail could forge its own end.
 
 ## Outcomes
 Each outcome comes with its ticket and its command, which you can submit again. It prints as its
@@ -427,7 +439,8 @@ simulated server that marks each reply with its cause. Only they show that:
 - outcomes that come together, as at a disconnection or when a batch is canceled, come oldest first
 - `in_flight_count`, the defaults of optional arguments and the way that an outcome prints are right
 - the demo delivers each body whole and to its own recipients, against a fake mail server
-- the examples above print what they show from a project that imports the package
+- the examples above print what they show from a project that imports the package, and their RETR gets all
+  of its own mail and no other, whatever the mail says
 - a million commands can be in flight at once, and can be carried and answered within five seconds
 - half of 300,000 batches of three can be canceled, and the rest answered, within five seconds
 - a shape of 100,000 pieces with the same error rule is built and answered within a second
