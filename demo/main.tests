@@ -91,6 +91,32 @@ test "a refused message's recipients don't get the next message" {
     == [Mail { recipients: ["cy@example.com"], lines: ["Secret"] }]
 }
 
+// Sends "Lunch" to bo and "Secret" to cy, and then quits. Returns all that's printed.
+fn converse(replies: List<Text>) -> Text {
+  var client = Client { smtp: Pipeline.new() }, stdout = FakeStdout.new()
+  client.submit_message(["bo@example.com"], "Lunch")
+  client.submit_message(["cy@example.com"], "Secret")
+  client.smtp.submit("QUIT", usual, :last)
+  with Console = edit stdout {
+    with Connection = ScriptedServer { replies: Deque.of(replies) } { client.run() }
+  }
+
+  stdout.out.utf8_lossy()
+}
+
+// The server refuses the first DATA, and then the next RSET and MAIL, so it still has bo.
+const keeps_recipients: List<Text> = ["250", "250", "250", "451", "451", "503", "250"]
+
+test "it gives up if it's asked for the body of a message whose MAIL was refused" {
+  expect converse(keeps_recipients + ["354", "250", "221"])
+    .ends_with("S: 354\n    DATA: may_have_run\n    QUIT: unsent\n")
+}
+
+test "it goes on if that message's DATA is refused too" {
+  expect converse(keeps_recipients + ["503", "221"])
+    .ends_with("S: 503\n    DATA: failed\nC: QUIT\nS: 221\n    QUIT: answered\n")
+}
+
 type Few = Int where 0 <= it <= 5
 
 test "each message that's accepted goes to its own recipient alone" (count: Few, busy_for: Few) {
