@@ -128,6 +128,52 @@ test "each message that's accepted goes to its own recipient alone" (count: Few,
     })
 }
 
+// What a server says to each step of one message, whatever it said to the steps before.
+data Verdicts { reset: Bool, mail: Bool, recipients: List<Bool>, asks: Bool, queues: Bool }
+
+fn Verdicts.replies(self) -> List<Text> {
+  var codes =
+    ([@reset, @mail] + @recipients).map(is_accepted => if is_accepted { 250 } else { 550 })
+  codes.push(if @asks { 354 } else { 451 })
+  if @asks {
+    codes.push(if @queues { 250 } else { 554 })
+  }
+
+  codes.flat_map(code => ["{code}-more", "{code} end"])
+}
+
+data FaultyServer { replies: Deque<Text>, written: List<Text> = [] }
+
+FaultyServer is Connection {
+  fn write_line(edit self, line: Line) { @written.push(line) }
+
+  fn read_line(edit self) -> Text? { @replies.pop_front() }
+}
+
+test "whatever a server says, a body is written just if its own MAIL was accepted" (
+  messages: List<Verdicts>,
+) {
+  var client = Client { smtp: Pipeline.new() }
+  for number, message in messages {
+    client.submit_message(List.filled<Line>(message.recipients.size, "bo"), "body {number}")
+  }
+
+  var server = FaultyServer { replies: Deque.of(messages.flat_map(message => message.replies())) }
+  with Connection = edit server, Console = FakeStdout.new() { client.run() }
+
+  var expected = List<Text>()
+  for number, message in messages {
+    expected += ["RSET", "MAIL FROM:<ann@example.org>"]
+    for _ in message.recipients { expected.push("RCPT TO:<bo>") }
+    expected.push("DATA")
+    if message.asks and not message.mail { break }
+    if message.asks { expected += ["body {number}", "."] }
+  }
+
+  expect server.written == expected
+  expect client.smtp.is_stopped == messages.any(message => message.asks and not message.mail)
+}
+
 test "a dot on a line of its own doesn't end the body" {
   expect deliver([("bo@example.com", "one\r\n.\r\n..two")])
     == [Mail { recipients: ["bo@example.com"], lines: ["one", ".", "..two"] }]
