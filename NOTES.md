@@ -37,6 +37,8 @@ None.
     command that has its outcome, since dropping it would join two batches.
 16. From when a command that travels alone is answered or unconfirmed until the user takes that outcome, any
     reply on the same connection stops the pipeline, and is delivered as nothing but `unexpected`.
+17. The demo never writes a body for a message whose MAIL wasn't accepted. If it's asked for one, it writes
+    nothing more, and gives up the connection.
 
 ## Other rules
 - Replies that come after the pipeline has stopped are dropped, even unsolicited ones.

@@ -49,7 +49,8 @@ get c: may_have_run
 ```
 [demo/main.stet](demo/main.stet) is a mail client to start from. Its `Client.run` is the loop that a
 real program needs: take the events, send what can go, and only then wait for a reply. It
-assumes that the server offers PIPELINING, which a real client has to check in EHLO's answer.
+assumes that the server offers PIPELINING, which a real client has to check in EHLO's answer. It writes a
+body only if that message's own MAIL was accepted, and gives up the connection if it's asked for any other.
 
 ## Calls
 | Call | What it does |
@@ -438,7 +439,8 @@ simulated server that marks each reply with its cause. Only they show that:
 - `then` and `or_error` accept every set of rules that don't conflict
 - outcomes that come together, as at a disconnection or when a batch is canceled, come oldest first
 - `in_flight_count`, the defaults of optional arguments and the way that an outcome prints are right
-- the demo delivers each body whole and to its own recipients, against a fake mail server
+- the demo delivers each body whole and to its own recipients, against a fake mail server, and never writes
+  one whose MAIL wasn't accepted, against a server that accepts or refuses each step at random
 - the examples above print what they show from a project that imports the package, and their RETR gets all
   of its own mail and no other, whatever the mail says
 - a million commands can be in flight at once, and can be carried and answered within five seconds

@@ -30,16 +30,25 @@ const usual: Shape<Kind> = Shape<Kind>.many([:more], until: [:accepted]).or_erro
 // DATA is answered twice: once to ask for the body, and once to accept it.
 const body_then_usual: Shape<Kind> = Shape<Kind>.many([:more], until: [:send_body]).then(usual)
 
-type Client { smtp: Pipeline<Text, Kind, Text>, bodies: Map<Ticket, Text> = Map() }
+type Message { data_ticket: Ticket, body: Text }
+
+type Client {
+  smtp: Pipeline<Text, Kind, Text>,
+  // Each message by the ticket of its MAIL, until that has its outcome.
+  offered: Map<Ticket, Message> = Map(),
+  // Each body by the ticket of its DATA, once its MAIL has been accepted.
+  bodies: Map<Ticket, Text> = Map(),
+}
 
 fn Client.submit_message(edit self, recipients: [Line], body: Str) {
   // If the last message was refused, the server still has its recipients.
   @smtp.submit("RSET", usual)
-  @smtp.submit("MAIL FROM:<ann@example.org>", usual)
+  mail = @smtp.submit("MAIL FROM:<ann@example.org>", usual)
   for recipient in recipients { @smtp.submit("RCPT TO:<{recipient}>", usual) }
 
   // Anything that followed DATA could be taken for the body.
-  @bodies[@smtp.submit("DATA", body_then_usual, :last)] = body
+  data_ticket = @smtp.submit("DATA", body_then_usual, :last)
+  @offered[mail] = Message { data_ticket, body }
 }
 
 // A lone dot ends the body, so a line that begins with a dot gets a second one, which the server
@@ -52,12 +61,21 @@ fn write_body(body: Str) {
   Connection.write_line(".")
 }
 
+// A server that asks for a body after refusing its MAIL may still have another message's
+// recipients. Even a lone dot would send them something, so the only way out is to hang up.
+fn Client.answer_prompt(edit self, ticket: Ticket) {
+  if @bodies.get(ticket) is some(body) { write_body(body) } else { @smtp.disconnect() }
+}
+
 fn Client.handle(edit self, event: Event<Text, Text>) {
   match event {
-    :part(ticket, line) => if classify(line) == :send_body and @bodies.get(ticket) is some(body) {
-      write_body(body)
-    }
+    :part(ticket, line) => if classify(line) == :send_body { @answer_prompt(ticket) }
     :finished(finished) => {
+      if @offered.swap_remove(finished.ticket) is some(message)
+          and finished.outcome is :answered(_) {
+        @bodies[message.data_ticket] = message.body
+      }
+
       @bodies.swap_remove(finished.ticket)
       Console.print("    {finished.command}: {finished.outcome}")
     }
