@@ -373,6 +373,8 @@ INCR c: answered
 - A suspended pipeline has nothing to send and nothing in flight, so a loop like the demo's has to check
   `is_suspended` before it decides that the work is done.
 - `disconnect`, `reconnect` and an unexpected reply end every command, whatever its tries.
+- Suspending takes time for the commands that are in flight or that it cuts, and not for those that go on
+  waiting. So it's quick in a line of any length.
 
 ## What's proved
 These hold for any calls in any order.
@@ -444,6 +446,8 @@ simulated server that marks each reply with its cause. Only they show that:
 - the examples above print what they show from a project that imports the package, and their RETR gets all
   of its own mail and no other, whatever the mail says
 - a million commands can be in flight at once, and can be carried and answered within five seconds
+- a million commands can be worked through within five seconds, with a suspension after every 100 answers,
+  and suspending a long line stays quick whatever has been carried, canceled or cut in it
 - half of 300,000 batches of three can be canceled, and the rest answered, within five seconds
 - a shape of 100,000 pieces with the same error rule is built and answered within a second
 

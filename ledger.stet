@@ -206,8 +206,10 @@ internal fn Ledger.cut_off_all(edit self) {
   }
 }
 
-// Keeps the open commands for a new connection, on which none of them has been sent.
-internal fn Ledger.carry_over(edit self) {
+// Keeps the open commands for a new connection, on which none of them has been sent. It's given
+// those that were sent on the old one, so that it needn't go over the rest.
+internal fn Ledger.carry_over(edit self, in_flight: [Ticket]) {
+  proved require every ticket, entry in @open { entry.is_sent == in_flight.has(ticket) }
   proved require every _, entry in @open { entry.tries_left > 0 }
   claim identical(self, Ledger {
     ..old self,
@@ -227,9 +229,11 @@ internal fn Ledger.carry_over(edit self) {
   @sent_earlier = proof_only(@sent_earlier + @sent_here.filter(ticket => @open.has(ticket)))
   @sent_here = proof_only([])
   @last_batch_sent = none
-  for _, edit entry in @open {
-    if entry.is_sent { entry.was_sent_earlier = true }
-    entry.is_sent = false
+  for ticket in in_flight {
+    if edit @open.get(ticket) is some(entry) {
+      entry.was_sent_earlier = true
+      entry.is_sent = false
+    }
   }
 }
 

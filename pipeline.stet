@@ -36,8 +36,8 @@ pub type Travel =
 // What came of a call to `cancel` or `cancel_batch`. Only `canceled` changes anything.
 pub type Cancellation = canceled | already_finished | refused
 
-// A command's place in line. The command itself is in the ledger, so canceling it leaves its entry
-// where it is.
+// A command's place in line. The command itself is in the ledger, so canceling it, or cutting it
+// while it waits, leaves its entry where it is.
 type Entry<Kind: Owned> {
   ticket: Ticket,
   batch: Batch,
@@ -65,8 +65,8 @@ pub type Pipeline<Command: Owned, Kind: Owned, Reply: Owned> {
   is_skipping: Bool = false,
   // A batch has been cut, and the synchronization point that ends it hasn't been submitted yet.
   is_cutting: Bool = false,
-  // The last batch in which a command had a reply or was `unconfirmed`. Those before it have left
-  // the line.
+  // The last batch in which a command had a reply or was `unconfirmed`, since the last suspension.
+  // Those before it have left the line.
   begun: Batch? = none,
   // The batches of the commands that were abandoned while they waited to be sent again, since the
   // last suspension. Their entries may be dropped before the next one, which has to cut them.
@@ -132,8 +132,8 @@ pub type Pipeline<Command: Owned, Kind: Owned, Reply: Owned> {
     @is_open(entry.ticket) or not entry.is_sync_point or @has_nothing_to_end(entry)
   }
 
-  // Only canceling ends a command that's still in line.
-  claim every pub method except [submit, cancel, cancel_batch] { @spares_line(old self) }
+  // Only canceling and cutting end a command that's still in line.
+  claim every pub method except [submit, cancel, cancel_batch, suspend] { @spares_line(old self) }
 
   // Only `receive` gives a command a reply.
   claim every pub method except [receive, next_event] {
@@ -771,7 +771,10 @@ pub fn Pipeline.suspend(edit self) {
 
   // The carried commands wait in their old order and as they were, and the others are cut off.
   claim if not does_nothing {
-    identical(@waiting.items(), (old self).line().filter(entry => @is_open(entry.ticket)))
+    identical(
+      @waiting.items(),
+      (old @in_flight).items().filter(entry => @is_open(entry.ticket)) + (old @waiting).items(),
+    )
   }
 
   claim @ledger.only_adds(old @ledger, event => event.is_cut_off())
@@ -785,6 +788,7 @@ pub fn Pipeline.suspend(edit self) {
   }
 
   if @is_stopped or @is_suspended { return }
+  proof batches_are_in_order(self)
   cut = @batches_to_cut()
 
   // A command that's out of tries is in flight, so its batch is cut.
@@ -796,16 +800,17 @@ pub fn Pipeline.suspend(edit self) {
   @is_skipping = false
   @switching = none
   if cut.has(@batch) { @is_cutting = true }
+  @begun = none
   @abandoned.clear()
+  cut_batches(@in_flight, cut, edit @ledger)
+  cut_batches(@waiting, cut, edit @ledger)
+  @in_flight.retain(entry => @ledger.open.has(entry.ticket))
+  @ledger.carry_over(@in_flight.map(entry => entry.ticket))
   move_to_front(edit @in_flight, edit @waiting)
   prove is_in_order(@waiting.items())
   prove every ticket: Ticket {
     if @ledger.open.has(ticket) { has_ticket(@waiting.items(), ticket) }
   }
-
-  cut_batches(@waiting, cut, edit @ledger)
-  @waiting.retain(entry => @ledger.open.has(entry.ticket))
-  @ledger.carry_over()
 }
 
 // Lets a suspended pipeline send again, once the new connection's handshake is done. It does
@@ -909,19 +914,27 @@ fn move_to_front<Kind: Owned>(edit from: Deque<Entry<Kind>>, edit to: Deque<Entr
   }
 }
 
-// Cuts off each of these entries that's in one of these batches, oldest first.
+// Cuts off each of these entries that's in one of these batches, oldest first. It jumps over the
+// others by a search, since there may be far more of them.
 fn cut_batches<Command: Owned, Kind: Owned, Reply: Owned>(
   entries: Deque<Entry<Kind>>,
   batches: Set<Batch>,
   edit ledger: Ledger<Command, Reply>,
 ) {
+  proved require is_in_batch_order(entries.items())
   proved require every entry in entries { entry.batch == ledger.batch_of(entry.ticket) }
   claim cuts(old ledger, ledger, entries.items(), batches)
 
-  for at in 0..entries.size {
-    invariant cuts(old ledger, ledger, entries.items()[..at], batches)
+  var at: Size = 0
+  for batch in batches.keys().sorted() {
+    if at < entries.size and entries[at].batch < batch {
+      at = entries.size.partition_point(other => entries[other].batch < batch)
+    }
 
-    if batches.has(entries[at].batch) { ledger.cut_off(entries[at].ticket) }
+    while at < entries.size and entries[at].batch == batch {
+      ledger.cut_off(entries[at].ticket)
+      at += 1
+    }
   }
 }
 
