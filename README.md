@@ -71,7 +71,10 @@ There's no limit on depth. To keep a window, send only while `in_flight_count()`
 one if your writes block, or you and the server can both get stuck writing. If the server holds its
 replies until a flush or a synchronization point, as PostgreSQL does, each window has to include one.
 
-A command costs well under a microsecond, and about 380 bytes plus its own size while it's in line.
+A command costs well under a microsecond on average, and about 380 bytes plus its own size while it's in line.
+Memory follows the most commands that were waiting, in flight or had an event to take at one time, however
+many were withdrawn.
+
 `exactly` adds about 60 bytes for each reply. A repeated error rule costs nothing once the shape is built,
 but adding a rule searches those that it has, so 10,000 different kinds of error take about 0.1 s. Build a
 long shape from its start, as `shape.then(piece)`, since `then` moves all of its argument's stages.
@@ -449,6 +452,8 @@ simulated server that marks each reply with its cause. Only they show that:
 - a million commands can be worked through within five seconds, with a suspension after every 100 answers,
   and suspending a long line stays quick whatever has been carried, canceled or cut in it
 - half of 300,000 batches of three can be canceled, and the rest answered, within five seconds
+- withdrawn commands don't pile up while the line can't move, and ten million take less than ten seconds and
+  50 MB
 - a shape of 100,000 pieces with the same error rule is built and answered within a second
 
 Four limits are checked on every call, with a panic: that `or_error`'s shape isn't silent, that `tries`

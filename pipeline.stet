@@ -245,11 +245,12 @@ pub fn Pipeline.submit(
   claim @is_open(result) == not (is_unsent or is_skipped)
   claim @is_skipping == is_skipped and @is_cutting == (old @is_cutting and not is_sync_point)
 
-  // Its answer starts at the first stage, with no error.
+  // It goes behind the others that are still to be sent. Its answer starts at the first stage, with
+  // no error.
   spec progress = Progress { stage: 0, has_failed: false }
   claim identical(
-    @line(),
-    (old self).line()
+    @to_send(),
+    (old self).to_send()
       + if @is_open(result) {
         [
           Entry {
@@ -277,6 +278,7 @@ pub fn Pipeline.submit(
       },
   )
 
+  @sweep_waiting()
   ticket =
     @ledger.add(command, @batch, is_sync_point, changes_mode: travel != :pipelined, tries: tries)
   if @is_stopped or @is_cutting {
@@ -935,6 +937,17 @@ fn cut_batches<Command: Owned, Kind: Owned, Reply: Owned>(
       ledger.cut_off(entries[at].ticket)
       at += 1
     }
+  }
+}
+
+// Drops the waiting entries whose commands have their outcomes, so that they can't pile up while
+// the line isn't moving. It waits until they're most of them, which keeps it quick on average.
+fn Pipeline.sweep_waiting(edit self) {
+  claim identical(@to_send(), (old self).to_send())
+  claim identical(self, Pipeline { ..old self, waiting: @waiting })
+
+  if @waiting.size > 2 * @ledger.open.size {
+    @waiting.retain(entry => @ledger.open.has(entry.ticket))
   }
 }
 

@@ -105,6 +105,11 @@ pub spec fn Pipeline.is_settled(self) -> Bool {
   not (@in_flight.first() is some(head) and head.shape.is_silent())
 }
 
+// The waiting entries whose commands have no outcome, oldest first.
+spec fn Pipeline.to_send(self) -> [Entry<Kind>] {
+  @waiting.items().filter(entry => @is_open(entry.ticket))
+}
+
 spec fn Pipeline.next_in_line(self) -> Entry<Kind>? {
   @waiting.items().first_where(entry => @is_open(entry.ticket))
 }

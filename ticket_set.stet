@@ -6,8 +6,8 @@ import ./events { Ticket }
 
 internal type TicketSet {
   pub readonly members: Set<Ticket> = Set(),
-  // Oldest first. A ticket that has left stays here until it reaches the front, since taking it out
-  // of the middle would be slow.
+  // Oldest first. Taking one ticket out of the middle would be slow, so those that have left stay
+  // here until they reach the front, or until `add` finds that they're most of it.
   queue: Deque<Ticket> = Deque(),
 }
   claim every ticket in @members { @queue.items().has(ticket) }
@@ -21,6 +21,7 @@ internal fn TicketSet.new() -> TicketSet { TicketSet {} }
 internal fn TicketSet.add(edit self, ticket: Ticket) {
   proved require @is_all_before(ticket)
 
+  if @queue.size > 2 * @members.size { @queue.retain(other => @members.has(other)) }
   @members.add(ticket)
   @queue.push_back(ticket)
 }
