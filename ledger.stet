@@ -229,7 +229,20 @@ internal fn Ledger.carry_over(edit self, in_flight: [Ticket]) {
   @sent_earlier = proof_only(@sent_earlier + @sent_here.filter(ticket => @open.has(ticket)))
   @sent_here = proof_only([])
   @last_batch_sent = none
-  for ticket in in_flight {
+  for at, ticket in in_flight {
+    invariant every other: Ticket { @open.has(other) == old @open.has(other) }
+    invariant every other, entry in @open {
+      old @open.get(other) is some(was)
+        and identical(
+          entry,
+          if in_flight[..at].has(other) {
+            OpenCommand { ..was, is_sent: false, was_sent_earlier: true }
+          } else {
+            was
+          },
+        )
+    }
+
     if edit @open.get(ticket) is some(entry) {
       entry.was_sent_earlier = true
       entry.is_sent = false

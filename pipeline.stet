@@ -279,8 +279,13 @@ pub fn Pipeline.submit(
   )
 
   @sweep_waiting()
+  spec swept = self
   ticket =
     @ledger.add(command, @batch, is_sync_point, changes_mode: travel != :pipelined, tries: tries)
+  prove every entry in @waiting {
+    @ledger.open.has(entry.ticket) == swept.is_open(entry.ticket)
+  }
+
   if @is_stopped or @is_cutting {
     @ledger.finish(ticket, :unsent)
   } else if @is_skipping and not is_sync_point {
@@ -289,6 +294,10 @@ pub fn Pipeline.submit(
     @waiting.push_back(Entry { ticket, batch: @batch, shape, travel, is_sync_point })
   }
 
+  prove identical(
+    swept.waiting.items().filter(entry => @ledger.open.has(entry.ticket)),
+    swept.to_send(),
+  )
   if is_sync_point {
     @batch = Batch(@ledger.issued)
     @is_skipping = false
@@ -927,13 +936,28 @@ fn cut_batches<Command: Owned, Kind: Owned, Reply: Owned>(
   proved require every entry in entries { entry.batch == ledger.batch_of(entry.ticket) }
   claim cuts(old ledger, ledger, entries.items(), batches)
 
+  oldest_first = batches.keys().sorted()
   var at: Size = 0
-  for batch in batches.keys().sorted() {
+  for done, batch in oldest_first {
+    invariant at <= entries.size and cuts(old ledger, ledger, entries.items()[..at], batches)
+    invariant every later in at..entries.size {
+      if batches.has(entries[later].batch) { oldest_first[done..].has(entries[later].batch) }
+    }
+
+    spec from = at
     if at < entries.size and entries[at].batch < batch {
       at = entries.size.partition_point(other => entries[other].batch < batch)
     }
 
+    prove batches.has(batch) and from <= at
+    prove every other in oldest_first[done..] { batch <= other }
+    prove every jumped in from..at { not batches.has(entries[jumped].batch) }
     while at < entries.size and entries[at].batch == batch {
+      invariant from <= at <= entries.size
+      invariant cuts(old ledger, ledger, entries.items()[..at], batches)
+      invariant every later in at..entries.size { batch <= entries[later].batch }
+      decreases entries.size - at
+
       ledger.cut_off(entries[at].ticket)
       at += 1
     }
