@@ -588,6 +588,16 @@ pub fn Pipeline.receive<Command: Owned, Kind: Owned + Equal, Reply: Owned>(
         and has_ticket(batch, ticket)),
   )
 
+  // The silent commands that come next don't travel alone, and aren't in a batch that has failed.
+  // Without these, the proof's search is long.
+  prove not (@in_flight.items().first() is some(next)
+    and next.travel == :alone
+    and next.shape.is_silent())
+  prove @ledger.only_adds(old @ledger, event => not event.is_unconfirmed())
+  prove if fails_batch {
+    every entry in batch { not has_ticket(@in_flight.items(), entry.ticket) }
+  }
+
   prove @spares_line(old self)
   @pass_silent_commands()
 }
