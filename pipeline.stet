@@ -598,6 +598,17 @@ pub fn Pipeline.receive<Command: Owned, Kind: Owned + Equal, Reply: Owned>(
     every entry in batch { not has_ticket(@in_flight.items(), entry.ticket) }
   }
 
+  // Only those are left to pass. Without this, the proof's search is long.
+  prove if first is some(oldest) {
+    identical(
+      past_silent(@in_flight.items()),
+      after_reply(
+        old @in_flight.items(),
+        oldest.shape.fit(oldest.progress, kind, oldest.is_sync_point),
+      ),
+    )
+  }
+
   prove @spares_line(old self)
   @pass_silent_commands()
 }
