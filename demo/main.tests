@@ -91,17 +91,47 @@ test "a refused message's recipients don't get the next message" {
     == [Mail { recipients: ["cy@example.com"], lines: ["Secret"] }]
 }
 
-// Sends "Lunch" to bo and "Secret" to cy, and then quits. Returns all that's printed.
-fn converse(replies: List<Text>) -> Text {
-  var client = Client { smtp: Pipeline.new() }, stdout = FakeStdout.new()
-  client.submit_message(["bo@example.com"], "Lunch")
-  client.submit_message(["cy@example.com"], "Secret")
-  client.smtp.submit("QUIT", usual, :last)
+// Runs a client against these replies, and returns all that's printed.
+fn transcript(take client: Client, replies: List<Text>) -> Text {
+  var stdout = FakeStdout.new()
   with Console = edit stdout {
     with Connection = ScriptedServer { replies: Deque.of(replies) } { client.run() }
   }
 
   stdout.out.utf8_lossy()
+}
+
+fn greet_and_quit(replies: List<Text>) -> Text {
+  var client = Client { smtp: Pipeline.new(unsolicited: [:closing]) }
+  client.smtp.submit("EHLO", usual, :alone)
+  client.smtp.submit("QUIT", usual)
+  transcript(client, replies)
+}
+
+test "a notice that follows EHLO's answer is printed, and doesn't stop the client" {
+  expect greet_and_quit(["250 ok", "421 closing"]).lines() == [
+    "C: EHLO",
+    "S: 250 ok",
+    "    EHLO: answered",
+    "C: QUIT",
+    "S: 421 closing",
+    "    the server says 421 closing",
+    "    QUIT: may_have_run",
+  ]
+}
+
+test "a reply that fits nothing stops the client, and is printed last" {
+  expect greet_and_quit(["hello"]).lines()
+    == ["C: EHLO", "S: hello", "    EHLO: may_have_run", "    QUIT: unsent", "    stopped by hello"]
+}
+
+// Sends "Lunch" to bo and "Secret" to cy, and then quits.
+fn converse(replies: List<Text>) -> Text {
+  var client = Client { smtp: Pipeline.new() }
+  client.submit_message(["bo@example.com"], "Lunch")
+  client.submit_message(["cy@example.com"], "Secret")
+  client.smtp.submit("QUIT", usual, :last)
+  transcript(client, replies)
 }
 
 // The server refuses the first DATA, and then the next RSET and MAIL, so it still has bo.

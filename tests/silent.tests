@@ -1,6 +1,7 @@
+import pipeline { Shape }
 import sim
 import tasks
-import ./helpers { batched, events, new_line, sent, silent, simple, sync }
+import ./helpers { Kind, batched, events, new_line, sent, silent, simple, sync }
 
 test "a silent command is done once nothing is ahead of it, and takes no reply" {
   var line = new_line()
@@ -40,4 +41,20 @@ test "a silent mode change holds the line until its outcome is taken" {
 test "a silent command can't expect an error" {
   sim.allow_panics(1)
   expect tasks.isolated(() => silent.or_error([:error])) fails tasks.StopReport { .. }
+}
+
+test "joining a silent shape to another adds no reply" {
+  var line = new_line()
+  line.submit("a", silent.then(silent), is_sync_point: true)
+  line.submit("b", Shape<Kind>.one([:ok]).then(silent), is_sync_point: true)
+  expect sent(edit line) == ["a", "b"]
+  line.receive(:ok, "b")
+  expect events(edit line) == ["a unconfirmed", "b answered b"]
+}
+
+fn oks(count: Int) -> Shape<Kind> { Shape<Kind>.exactly(count, [:ok]) }
+
+test "a count of 0 can't stand in for a silent shape" {
+  sim.allow_panics(1)
+  expect tasks.isolated(() => oks(0)) fails tasks.StopReport { .. }
 }
