@@ -1,33 +1,15 @@
 // Times canceling every second batch of a long line, newest first, before and after it's sent.
 // It fails if anything is lost or out of order, or if either run takes five seconds.
-import pipeline { Outcome, Pipeline, Shape, Ticket }
+import pipeline { Outcome, Ticket }
+import ./helpers { NumberLine, batched, ends_next, sends_just }
 
 const batch_count = 300_000
 const batch_size = 3
 const depth = batch_count * batch_size
 
-type Kind = ok | error
-type Line = Pipeline<Int, Kind, Int>
-
-const batched: Shape<Kind> = Shape<Kind>.one([:ok]).or_error([:error], :skips_batch)
-
 fn is_canceled(batch: Int) -> Bool { batch % 2 == 1 }
 
-fn ends_next(edit line: Line, number: Int, outcome: Outcome<Int>) -> Bool {
-  line.next_event() is some(:finished(finished))
-    and finished.command == number
-    and finished.outcome == outcome
-}
-
-fn sends_just(edit line: Line, numbers: [Int]) -> Bool {
-  for number in numbers {
-    if line.next_to_send()?.command != number { return false }
-  }
-
-  line.next_to_send() is none
-}
-
-fn cancels_every_second_batch(edit line: Line, outcome: Outcome<Int>) -> Bool {
+fn cancels_every_second_batch(edit line: NumberLine, outcome: Outcome<Int>) -> Bool {
   for batch in reverse 0..batch_count {
     if not is_canceled(batch) { continue }
     first = batch * batch_size
@@ -40,7 +22,7 @@ fn cancels_every_second_batch(edit line: Line, outcome: Outcome<Int>) -> Bool {
   line.next_event() is none
 }
 
-fn answers_those_kept(edit line: Line, sent: [Int]) -> Bool {
+fn answers_those_kept(edit line: NumberLine, sent: [Int]) -> Bool {
   for number in sent {
     line.receive(:ok, number)
     if is_canceled(number / batch_size) { continue }
@@ -51,7 +33,7 @@ fn answers_those_kept(edit line: Line, sent: [Int]) -> Bool {
 }
 
 fn runs_correctly(sends_first: Bool) -> Bool {
-  var line = Line.new()
+  var line = NumberLine.new()
   all = List.filled_by(depth, number => number)
   for number in all {
     line.submit(number, batched, is_sync_point: number % batch_size == batch_size - 1)

@@ -1,29 +1,14 @@
 // Times a million commands in several patterns, and fails if an outcome goes missing.
-import pipeline { Pipeline, Shape, Ticket, Travel }
+import pipeline { Shape, Ticket, Travel }
 import random
+import ./helpers { Kind, NumberLine, send_all, take_outcomes }
 
 const depth = 1_000_000
 
-type Kind = ok | row | error
-type Line = Pipeline<Int, Kind, Int>
-
 const rows: Shape<Kind> = Shape<Kind>.many([:row], until: [:ok]).or_error([:error], :skips_batch)
 
-fn submit_all(edit line: Line, count: Size, travel: Travel) -> List<Ticket> {
+fn submit_all(edit line: NumberLine, count: Size, travel: Travel) -> List<Ticket> {
   List.filled_by(count, number => line.submit(number, rows, travel))
-}
-
-fn send_all(edit line: Line) {
-  while line.next_to_send() is not none {}
-}
-
-fn take_outcomes(edit line: Line) -> Int {
-  var count = 0
-  while line.next_event() is some(event) {
-    if event is :finished(_) { count += 1 }
-  }
-
-  count
 }
 
 type Job =
@@ -39,7 +24,7 @@ type Job =
 
 // Returns the number of outcomes.
 fn run(job: Job, count: Size) -> Int {
-  var line = Line.new(), outcomes = 0
+  var line = NumberLine.new(), outcomes = 0
   if job == :one_at_a_time {
     for number in 0..count {
       line.submit(number, rows)

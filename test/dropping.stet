@@ -1,24 +1,14 @@
 // Times a long line whose connection keeps dropping. It fails if an outcome is wrong, or as soon as
 // a run has taken five seconds.
-import pipeline { Outcome, Pipeline, Shape, Tries }
+import pipeline { Tries }
+import ./helpers { NumberLine, ends_next, simple }
 
 const depth = 1_000_000
 const window = 16
 const answers_per_connection = 100
 
-type Kind = ok | error
-type Line = Pipeline<Int, Kind, Int>
-
-const simple: Shape<Kind> = Shape<Kind>.one([:ok]).or_error([:error])
-
-fn ends_next(edit line: Line, number: Int, outcome: Outcome<Int>) -> Bool {
-  line.next_event() is some(:finished(finished))
-    and finished.command == number
-    and finished.outcome == outcome
-}
-
 fn works_through_line(tries: Tries, deadline: MonotonicTime) -> Bool {
-  var line = Line.new(), written = Deque<Int>(), oldest = 0, answers = 0
+  var line = NumberLine.new(), written = Deque<Int>(), oldest = 0, answers = 0
   for number in 0..depth {
     line.submit(number, simple, is_sync_point: true, tries: tries)
   }

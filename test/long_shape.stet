@@ -1,10 +1,9 @@
 // Times one answer to a shape that's joined from many pieces, which all have the same error rule.
 // It fails if an event is wrong, or if the repeats make it slow.
-import pipeline { Pipeline, Shape }
+import pipeline { Shape }
+import ./helpers { Kind, NumberLine }
 
 const pieces = 100_000
-
-type Kind = ok | error | notice
 
 fn main() -> u8 {
   start = Clock.monotonic()
@@ -13,8 +12,8 @@ fn main() -> u8 {
     shape = shape.then(Shape<Kind>.one([:ok]).or_error([:error]))
   }
 
-  var line = Pipeline<Text, Kind, Int>.new(unsolicited: [:notice])
-  line.submit("long", shape)
+  var line = NumberLine.new(unsolicited: [:notice])
+  line.submit(0, shape)
   _ = line.next_to_send()
   for number in 1..=pieces {
     line.receive(:notice, 0)

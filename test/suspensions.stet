@@ -1,16 +1,12 @@
 // Times many suspensions of a long line, for each history that the line may have and each thing
 // that may happen between them. Those touch a few commands each, and the rest just go on waiting.
 // It fails if an outcome goes missing, or as soon as one run of them has taken two seconds.
-import pipeline { Pipeline, Shape, Ticket }
+import pipeline { Ticket }
 import random
+import ./helpers { NumberLine, send_all, simple, take_outcomes }
 
 const depth = 100_000
 const suspensions = 30_000
-
-type Kind = ok | error
-type Line = Pipeline<Int, Kind, Int>
-
-const simple: Shape<Kind> = Shape<Kind>.one([:ok]).or_error([:error])
 
 type History =
   | just_submitted
@@ -23,8 +19,8 @@ type History =
 
 type Between = nothing | submit | send | answer | cancel_in_flight | cancel_anywhere
 
-fn line_with(history: History) -> Line {
-  var line = Line.new()
+fn line_with(history: History) -> NumberLine {
+  var line = NumberLine.new()
   for number in 0..depth {
     line.submit(
       number,
@@ -36,7 +32,7 @@ fn line_with(history: History) -> Line {
   }
 
   if history is :all_carried | :some_abandoned {
-    while line.next_to_send() is not none {}
+    send_all(edit line)
     line.suspend()
     line.resume()
   }
@@ -49,7 +45,7 @@ fn line_with(history: History) -> Line {
   line
 }
 
-fn act(edit line: Line, between: Between, anywhere: Ticket) {
+fn act(edit line: NumberLine, between: Between, anywhere: Ticket) {
   match between {
     :nothing => {}
     :submit => line.submit(0, simple, is_sync_point: true)
@@ -60,12 +56,6 @@ fn act(edit line: Line, between: Between, anywhere: Ticket) {
   }
 }
 
-fn count_events(edit line: Line) -> Int {
-  var count = 0
-  while line.next_event() is not none { count += 1 }
-  count
-}
-
 fn is_quick(history: History, between: Between) -> Bool {
   var line = line_with(history), rng = random.new(1), outcomes = 0
   deadline = Clock.monotonic() + 2s
@@ -73,12 +63,12 @@ fn is_quick(history: History, between: Between) -> Bool {
     act(edit line, between, Ticket(rng.below(depth)))
     line.suspend()
     line.resume()
-    outcomes += count_events(edit line)
+    outcomes += take_outcomes(edit line)
     if Clock.monotonic() >= deadline { return false }
   }
 
   line.disconnect()
-  outcomes + count_events(edit line) == depth + if between == :submit { suspensions } else { 0 }
+  outcomes + take_outcomes(edit line) == depth + if between == :submit { suspensions } else { 0 }
 }
 
 fn main() -> u8 {

@@ -1,17 +1,13 @@
 // Withdraws ten million commands while the line can't move. It fails if anything is lost or sent
 // that shouldn't be, or if a run takes ten seconds or goes over its memory.
-import pipeline { Outcome, Pipeline, Shape, Ticket }
+import pipeline { Ticket }
 import tasks
+import ./helpers { TextLine, ends_next, simple }
 
 const withdrawals = 10_000_000
 
 // A run may briefly use three times its limit, and has to stay under 50 MB.
 const limits = tasks.Limits { memory: 12_000_000 }
-
-type Kind = ok | error
-type Line = Pipeline<Text, Kind, Text>
-
-const simple: Shape<Kind> = Shape<Kind>.one([:ok]).or_error([:error])
 
 // `lag` is how many more batches are submitted before one is canceled.
 table Job        | is_suspended: Bool | lag: Size | batch_size: Size {
@@ -21,13 +17,7 @@ table Job        | is_suspended: Bool | lag: Size | batch_size: Size {
   batches_of_two | true               | 0         | 2
 }
 
-fn ends_next(edit line: Line, command: Str, outcome: Outcome<Text>) -> Bool {
-  line.next_event() is some(:finished(finished))
-    and finished.command == command
-    and finished.outcome == outcome
-}
-
-fn withdraws_all(edit line: Line, job: Job) -> Bool {
+fn withdraws_all(edit line: TextLine, job: Job) -> Bool {
   batch_count = withdrawals / job.batch_size
   var pending = Deque<Ticket>()
   for number in 0..batch_count + job.lag {
@@ -49,7 +39,7 @@ fn withdraws_all(edit line: Line, job: Job) -> Bool {
 }
 
 fn runs_correctly(job: Job) -> Bool {
-  var line = Line.new()
+  var line = TextLine.new()
   if not job.is_suspended {
     line.submit("MODE", simple, :alone, is_sync_point: true)
     if line.next_to_send()?.command != "MODE" { return false }
