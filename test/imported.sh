@@ -1,5 +1,5 @@
 #!/bin/sh
-# Runs the README's examples from a project of their own, and compares what they print with the README.
+# Runs all the README's examples from a project of their own, and compares what they print with the README.
 # The other tests are inside the package, so they can use things that an importer can't.
 set -eu
 
@@ -16,18 +16,29 @@ block() {
   ' "$package/README.md"
 }
 
+# Prints how many of the README's code blocks have this language.
+count() { grep -c -x '```'"$1" "$package/README.md"; }
+
+# Each block of Stet is a whole program, and the block of text with the same number is what it prints.
+examples=$(count stet)
+if [ "$examples" != "$(count text)" ]; then
+  echo "each example in README.md needs one block of text, with what it prints" >&2
+  exit 1
+fi
+
 stet new "$work/app" tool empty > /dev/null
 cd "$work/app"
 stet add "$package" local/pipeline > /dev/null
-for number in 1 2 3 4; do
-  block stet $number > src/main.stet
-  block text $number > "$work/expected"
+for number in $(seq "$examples"); do
+  block stet "$number" > src/main.stet
+  block text "$number" > "$work/expected"
   stet run > "$work/printed"
   diff "$work/expected" "$work/printed"
+  if grep -q '^const retr:' src/main.stet; then cp src/main.stet "$work/retr.stet"; fi
 done
 
-# The second example says that its RETR is right for any mail, so try it on generated ones.
-block stet 2 > src/main.stet
+# One example says that its RETR is right for any mail, so try it on generated ones.
+cp "$work/retr.stet" src/main.stet
 cat > src/main.tests << 'END'
 import local/pipeline { Event, Finished, Outcome }
 
