@@ -30,25 +30,26 @@ const usual: Shape<Kind> = Shape<Kind>.many([:more], until: [:accepted]).or_erro
 // DATA is answered twice: once to ask for the body, and once to accept it.
 const body_then_usual: Shape<Kind> = Shape<Kind>.many([:more], until: [:send_body]).then(usual)
 
-type Message { data_ticket: Ticket, body: Text }
+type Message { mail_ticket: Ticket, body: Text }
 
 type Client {
   smtp: Pipeline<Text, Kind, Text>,
-  // Each message by the ticket of its MAIL, until that has its outcome.
-  offered: Map<Ticket, Message> = Map(),
-  // Each body by the ticket of its DATA, once its MAIL has been accepted.
-  bodies: Map<Ticket, Text> = Map(),
+  // Each message by the ticket of its DATA, until that has its outcome.
+  messages: Map<Ticket, Message> = Map(),
+  // The last MAIL that the server accepted. One is enough, since the next isn't sent until this
+  // message's DATA has its outcome.
+  accepted_mail: Ticket? = none,
 }
 
 fn Client.submit_message(edit self, recipients: [Line], body: Str) {
   // If the last message was refused, the server still has its recipients.
   @smtp.submit("RSET", usual)
-  mail = @smtp.submit("MAIL FROM:<ann@example.org>", usual)
+  mail_ticket = @smtp.submit("MAIL FROM:<ann@example.org>", usual)
   for recipient in recipients { @smtp.submit("RCPT TO:<{recipient}>", usual) }
 
   // Anything that followed DATA could be taken for the body.
   data_ticket = @smtp.submit("DATA", body_then_usual, :last)
-  @offered[mail] = Message { data_ticket, body }
+  @messages[data_ticket] = Message { mail_ticket, body }
 }
 
 // A lone dot ends the body, so a line that begins with a dot gets a second one, which the server
@@ -61,34 +62,47 @@ fn write_body(body: Str) {
   Connection.write_line(".")
 }
 
-// A server that asks for a body after refusing its MAIL may still have another message's
-// recipients. Even a lone dot would send them something, so the only way out is to hang up.
-fn Client.answer_prompt(edit self, ticket: Ticket) {
-  if @bodies.get(ticket) is some(body) { write_body(body) } else { @smtp.disconnect() }
+// A body is only written if its own MAIL was accepted. A server that asks for any other may still
+// have another message's recipients. Even a lone dot would send them something, so the only way out
+// is to hang up.
+fn Client.answer_prompt(edit self, data_ticket: Ticket) {
+  if @messages.get(data_ticket) is some(message) and @accepted_mail == message.mail_ticket {
+    write_body(message.body)
+  } else {
+    @smtp.disconnect()
+  }
 }
 
 fn Client.handle(edit self, event: Event<Text, Text>) {
   match event {
     :part(ticket, line) => if classify(line) == :send_body { @answer_prompt(ticket) }
     :finished(finished) => {
-      if @offered.swap_remove(finished.ticket) is some(message)
-          and finished.outcome is :answered(_) {
-        @bodies[message.data_ticket] = message.body
+      if finished.command.starts_with("MAIL ") and finished.outcome is :answered(_) {
+        @accepted_mail = finished.ticket
       }
 
-      @bodies.swap_remove(finished.ticket)
-      Console.print("    {finished.command}: {finished.outcome}")
+      @messages.swap_remove(finished.ticket)
     }
+    :unsolicited(_) | :unexpected(_) => {}
+  }
+}
+
+fn report(event: Event<Text, Text>) {
+  match event {
+    :part(_, _) => {}
+    :finished(finished) => Console.print("    {finished.command}: {finished.outcome}")
     :unsolicited(line) => Console.print("    the server says {line}")
     :unexpected(line) => Console.print("    stopped by {line}")
   }
 }
 
 // Runs until every command has its outcome. Events come first, since taking a mode change's outcome
-// is what lets the next command out.
+// is what lets the next command out. If the pipeline has stopped by then, a real client has to
+// close its socket.
 fn Client.run(edit self) {
   loop {
     if @smtp.next_event() is some(event) {
+      report(event)
       @handle(event)
     } else if @smtp.next_to_send() is some(outgoing) {
       Connection.write_line(outgoing.command)
