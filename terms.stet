@@ -1,4 +1,4 @@
-// The terms that pipeline.stet's claims are written in. None of this is compiled.
+// The terms that the pipeline's claims are written in. None of this is compiled.
 
 part of pipeline
 
