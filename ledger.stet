@@ -105,9 +105,9 @@ internal fn Ledger.add(
   edit self,
   take command: Command,
   batch: Batch,
-  is_sync_point: Bool = false,
-  changes_mode: Bool = false,
-  tries: Tries = 1,
+  is_sync_point: Bool,
+  changes_mode: Bool,
+  tries: Tries,
 ) -> Ticket {
   ticket = Ticket(@issued)
   @issued += 1
@@ -162,7 +162,8 @@ internal fn Ledger.add_unexpected(edit self, take reply: Reply) {
   @events.push_back(:unexpected(reply))
 }
 
-// Gives a command its outcome, unless it already has one.
+// Gives a command its outcome, unless it already has one. The caller says how it ended on this
+// connection. If it was sent on an earlier one too, `after_earlier_try` may change that.
 internal fn Ledger.finish(edit self, ticket: Ticket, take outcome: Outcome<Reply>) {
   proved require outcome.is_true_to(@sent_here.has(ticket)) or not @open.has(ticket)
 

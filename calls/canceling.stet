@@ -141,7 +141,8 @@ fn give_up_batch<Command: Owned, Kind: Owned, Reply: Owned>(
   }
 }
 
-// Withdraws or abandons a command, unless it already has its outcome.
+// Withdraws or abandons a command, unless it already has its outcome. A carried one that's waiting
+// is `withdrawn` from this connection, and `Ledger.finish` reports that as `abandoned`.
 fn give_up<Command: Owned, Reply: Owned>(
   ticket: Ticket,
   edit ledger: Ledger<Command, Reply>,

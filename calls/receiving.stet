@@ -129,7 +129,7 @@ pub fn Pipeline.receive<Command: Owned, Kind: Owned + Equal, Reply: Owned>(
   }
 
   if @is_stopped or @is_suspended { return }
-  edit head = @in_flight.first() else return @receive_unclaimed(kind, reply)
+  edit head = @in_flight.first() else return @receive_misfit(kind, reply)
   match head.shape.fit(head.progress, kind, head.is_sync_point) {
     :continues(progress) => {
       head.progress = progress
@@ -156,7 +156,7 @@ pub fn Pipeline.receive<Command: Owned, Kind: Owned + Equal, Reply: Owned>(
       prove identical(@events(), (old self).events() + delivered)
       @skip_batch()
     }
-    :misfit => return @receive_unclaimed(kind, reply)
+    :misfit => return @receive_misfit(kind, reply)
   }
 
   prove later <= @events().size and identical(@events()[..later], (old self).events() + delivered)
@@ -210,7 +210,8 @@ pub fn Pipeline.receive<Command: Owned, Kind: Owned + Equal, Reply: Owned>(
   @pass_silent_commands()
 }
 
-fn Pipeline.receive_unclaimed<Command: Owned, Kind: Owned + Equal, Reply: Owned>(
+// Takes in a reply that's no part of the answer that's due, or that came when none was.
+fn Pipeline.receive_misfit<Command: Owned, Kind: Owned + Equal, Reply: Owned>(
   edit self,
   kind: Kind,
   take reply: Reply,

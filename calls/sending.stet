@@ -61,10 +61,9 @@ pub fn Pipeline.submit(
       },
   )
 
-  @sweep_waiting()
+  @drop_finished_in_bulk()
   spec swept = self
-  ticket =
-    @ledger.add(command, @batch, is_sync_point, changes_mode: travel != :pipelined, tries: tries)
+  ticket = @ledger.add(command, @batch, is_sync_point, travel != :pipelined, tries)
   prove every entry in @waiting {
     @ledger.open.has(entry.ticket) == swept.is_open(entry.ticket)
   }
@@ -169,7 +168,7 @@ pub fn Pipeline.next_to_send<Command: Owned + Copy, Kind: Owned, Reply: Owned>(
   claim @ledger.only_adds(old @ledger, event => ends_silent(event, (old self).line()))
 
   if @is_suspended { return none }
-  @drop_withdrawn()
+  @drop_finished_at_front()
   if not @may_send(try @waiting.first()) { return none }
 
   // A mode change that was still in flight would have had no outcome taken, and so held this back.
@@ -182,7 +181,7 @@ pub fn Pipeline.next_to_send<Command: Owned + Copy, Kind: Owned, Reply: Owned>(
 
   entry = try @waiting.pop_front()
   ticket = entry.ticket
-  command = @ledger.hand_out(ticket) else panic("canceled commands have just been dropped")
+  command = @ledger.hand_out(ticket) else panic("finished commands have just been dropped")
   @in_flight.push_back(entry)
   @pass_silent_commands()
   Outgoing { ticket, command }
@@ -192,18 +191,9 @@ fn Pipeline.may_send(self, entry: Entry<Kind>) -> Bool {
   not @ledger.is_held(entry.ticket) and (entry.travel != :alone or @in_flight.is_empty())
 }
 
-// Drops the waiting entries whose commands have their outcomes, so that they can't pile up while
-// the line isn't moving. It waits until they're most of them, which keeps it quick on average.
-fn Pipeline.sweep_waiting(edit self) {
-  claim identical(@to_send(), (old self).to_send())
-  claim identical(self, Pipeline { ..old self, waiting: @waiting })
-
-  if @waiting.size > 2 * @ledger.open.size {
-    @waiting.retain(entry => @ledger.open.has(entry.ticket))
-  }
-}
-
-fn Pipeline.drop_withdrawn(edit self) {
+// A waiting command that's withdrawn, abandoned or cut is finished, and leaves its entry behind.
+// This drops those entries until the first is one that can be sent.
+fn Pipeline.drop_finished_at_front(edit self) {
   spec dropped = (old @waiting).items().find_where(entry => (old self).is_open(entry.ticket))
     else old @waiting.size
   claim @waiting.items() == (old @waiting).items()[dropped..]
@@ -215,5 +205,16 @@ fn Pipeline.drop_withdrawn(edit self) {
     decreases @waiting.size
 
     _ = @waiting.pop_front()
+  }
+}
+
+// Drops finished commands' entries wherever they are, so that they can't pile up while the line
+// isn't moving. It waits until they're most of those waiting, which keeps it quick on average.
+fn Pipeline.drop_finished_in_bulk(edit self) {
+  claim identical(@to_send(), (old self).to_send())
+  claim identical(self, Pipeline { ..old self, waiting: @waiting })
+
+  if @waiting.size > 2 * @ledger.open.size {
+    @waiting.retain(entry => @ledger.open.has(entry.ticket))
   }
 }
