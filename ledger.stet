@@ -5,16 +5,16 @@
 
 must only panic explicitly
 
+import ./batch { Batch, BatchHistory }
 import ./events { Event, Finished, Outcome, Ticket }
 import ./ticket_set { TicketSet }
-
-// Names a batch by the ticket of its first command.
-internal type Batch = distinct Int
 
 pub type Tries = Int where it >= 1
 
 internal data OpenCommand<Command: Owned> {
   command: Command,
+  // Its entry in line says these three things too, but canceling starts from a ticket, and would
+  // have to search the line for them.
   batch: Batch,
   is_sync_point: Bool,
   changes_mode: Bool,
@@ -29,8 +29,7 @@ internal type Ledger<Command: Owned, Reply: Owned> {
   // The commands that have no outcome yet.
   pub readonly open: Map<Ticket, OpenCommand<Command>> = Map(),
   pub readonly events: Deque<Event<Command, Reply>> = Deque(),
-  // The batch of the last command that was handed out since the last `carry_over`.
-  pub readonly last_batch_sent: Batch? = none,
+  pub readonly batches: BatchHistory = BatchHistory {},
   // The mode changes whose outcomes the user hasn't taken, whether or not they were sent. Their
   // last replies would be too early to let go, since the user hasn't switched modes by then.
   mode_changes: TicketSet = TicketSet.new(),
@@ -56,7 +55,7 @@ internal type Ledger<Command: Owned, Reply: Owned> {
   claim every ticket in @sent { 0 <= Int(ticket) < @issued }
   claim every ticket in @sent_here { @sent.has(ticket) }
   claim every ticket in @sent_earlier { @sent.has(ticket) }
-  claim @last_batch_sent == @sent_here.last().map(ticket => @batch_of(ticket))
+  claim @batches.last_sent == @sent_here.last().map(ticket => @batch_of(ticket))
   claim every ticket, entry in @open {
     entry.is_sent == @sent_here.has(ticket)
       and entry.was_sent_earlier == @sent_earlier.has(ticket)
@@ -101,6 +100,9 @@ internal type Ledger<Command: Owned, Reply: Owned> {
 
 internal fn Ledger.new() -> Ledger<Command, Reply> { Ledger {} }
 
+// The ticket that the next command will get.
+internal fn Ledger.next_ticket(self) -> Ticket { Ticket(@issued) }
+
 internal fn Ledger.add(
   edit self,
   take command: Command,
@@ -109,7 +111,7 @@ internal fn Ledger.add(
   changes_mode: Bool,
   tries: Tries,
 ) -> Ticket {
-  ticket = Ticket(@issued)
+  ticket = @next_ticket()
   @issued += 1
   @added = proof_only(
     @added + [OpenCommand { command, batch, is_sync_point, changes_mode, tries_left: tries }]
@@ -143,11 +145,14 @@ internal fn Ledger.hand_out<Command: Owned + Copy, Reply: Owned>(
   if entry.tries_left == 0 { panic("a command only waits while it has a try left") }
   entry.is_sent = true
   entry.tries_left -= 1
-  @last_batch_sent = entry.batch
+  @batches.last_sent = entry.batch
   @sent = proof_only(@sent + [ticket])
   @sent_here = proof_only(@sent_here + [ticket])
   entry.command
 }
+
+// Notes that a command of this batch had a reply or was `unconfirmed`, even one that's abandoned.
+internal fn Ledger.note_answer(edit self, batch: Batch) { @batches.last_answered = batch }
 
 // Passes a part of an answer on, unless its command already has its outcome.
 internal fn Ledger.add_part(edit self, ticket: Ticket, take reply: Reply) {
@@ -182,17 +187,26 @@ fn after_earlier_try<Reply: Owned>(take outcome: Outcome<Reply>) -> Outcome<Repl
   }
 }
 
+// Withdraws or abandons a command, unless it already has its outcome. A carried one that's waiting
+// is `withdrawn` from this connection, and `finish` reports that as `abandoned`.
+internal fn Ledger.cancel(edit self, ticket: Ticket) {
+  entry = @open.get(ticket) else return
+  if entry.was_sent_earlier and not entry.is_sent { @batches.to_cut.add(entry.batch) }
+  @finish(ticket, if entry.is_sent { :abandoned } else { :withdrawn })
+}
+
 // Gives a command an outcome that says whether it was sent, unless it already has one.
 internal fn Ledger.cut_off(edit self, ticket: Ticket) {
   is_sent = @open.get(ticket)?.is_sent else return
   @finish(ticket, if is_sent { :may_have_run } else { :unsent })
 }
 
-// Cuts off every open command, oldest first.
+// Cuts off every open command, oldest first, which leaves no batch for a suspension to cut.
 internal fn Ledger.cut_off_all(edit self) {
   claim never panics
   claim @cuts_off(old self)
   claim @has_history_of(old self)
+  claim @batches.last_answered is none and @batches.to_cut.is_empty()
 
   tickets = @open.keys().sorted()
   for at, ticket in tickets {
@@ -205,6 +219,9 @@ internal fn Ledger.cut_off_all(edit self) {
 
     @cut_off(ticket)
   }
+
+  @batches.last_answered = none
+  @batches.to_cut.clear()
 }
 
 // Keeps the open commands for a new connection, on which none of them has been sent. It's given
@@ -215,7 +232,7 @@ internal fn Ledger.carry_over(edit self, in_flight: [Ticket]) {
   claim identical(self, Ledger {
     ..old self,
     open: @open,
-    last_batch_sent: none,
+    batches: BatchHistory {},
     sent_here: @sent_here,
     sent_earlier: @sent_earlier,
   })
@@ -229,7 +246,7 @@ internal fn Ledger.carry_over(edit self, in_flight: [Ticket]) {
 
   @sent_earlier = proof_only(@sent_earlier + @sent_here.filter(ticket => @open.has(ticket)))
   @sent_here = proof_only([])
-  @last_batch_sent = none
+  @batches = BatchHistory {}
   for at, ticket in in_flight {
     invariant every other: Ticket { @open.has(other) == old @open.has(other) }
     invariant every other, entry in @open {

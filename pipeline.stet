@@ -13,8 +13,9 @@ part calls/sending, calls/receiving, calls/canceling, calls/recovering, terms
 
 must only panic explicitly
 
+import ./batch { Batch, CurrentBatch }
 import ./events
-import ./ledger as ledgers { Batch, Ledger, is_in_batches }
+import ./ledger as ledgers { Ledger, is_in_batches }
 import ./shape as shapes { Fit, Progress }
 
 pub type Shape<Kind: Owned> = shapes.Shape<Kind>
@@ -40,7 +41,9 @@ pub type Travel =
 pub type Cancellation = canceled | already_finished | refused
 
 // A command's place in line. The command itself is in the ledger, so canceling it, or cutting it
-// while it waits, leaves its entry where it is.
+// while it waits, leaves its entry where it is. An abandoned command's answer still has to be
+// followed once the ledger has let it go, so the entry has its own `batch`, `travel` and
+// `is_sync_point`. A claim below says that the two agree.
 type Entry<Kind: Owned> {
   ticket: Ticket,
   batch: Batch,
@@ -60,20 +63,11 @@ pub type Pipeline<Command: Owned, Kind: Owned, Reply: Owned> {
   waiting: Deque<Entry<Kind>> = Deque(),
   // Sent, oldest first. The next reply belongs to the first of them.
   in_flight: Deque<Entry<Kind>> = Deque(),
-  // The batch that the next command will join.
-  batch: Batch = Batch(0),
-  // No command of that batch before this ticket is open, so canceling it again can start here.
-  canceled_until: Ticket = Ticket(0),
+  current: CurrentBatch = CurrentBatch.starting_at(Ticket(0)),
   // A batch has failed, and the synchronization point that ends it hasn't been submitted yet.
   is_skipping: Bool = false,
   // A batch has been cut, and the synchronization point that ends it hasn't been submitted yet.
   is_cutting: Bool = false,
-  // The last batch in which a command had a reply or was `unconfirmed`, since the last suspension.
-  // Those before it have left the line.
-  begun: Batch? = none,
-  // The batches of the commands that were abandoned while they waited to be sent again, since the
-  // last suspension. Their entries may be dropped before the next one, which has to cut them.
-  abandoned: Set<Batch> = Set(),
   // A command that travels alone, from when it succeeds on this connection until its outcome is
   // taken. The server has changed its mode by then, and the user hasn't.
   switching: Ticket? = none,
@@ -108,7 +102,7 @@ pub type Pipeline<Command: Owned, Kind: Owned, Reply: Owned> {
   // Only the first command in flight is partway through its answer, so a carried one starts afresh.
   claim every entry in @waiting { entry.progress == Progress {} }
   claim every at, entry in @in_flight.items() {
-    entry.progress == Progress {} or (at == 0 and @begun == entry.batch)
+    entry.progress == Progress {} or (at == 0 and @ledger.batches.last_answered == entry.batch)
   }
 
   claim every pub method except [next_to_send, receive, disconnect, reconnect, suspend] {
@@ -121,12 +115,12 @@ pub type Pipeline<Command: Owned, Kind: Owned, Reply: Owned> {
   }
 
   // A batch is a run of tickets, so a search finds it, and it's sent before any later one.
-  claim is_in_batches(@ledger.added, @batch)
+  claim is_in_batches(@ledger.added, @current.id)
   claim ends_with_newest(@sent_here())
 
   // Canceling a batch again misses nothing by starting where it last stopped.
-  claim Int(@canceled_until) <= @ledger.issued and every ticket: Ticket {
-    if @is_open(ticket) and @ledger.batch_of(ticket) == @batch { @canceled_until <= ticket }
+  claim Int(@current.id) <= Int(@current.open_from) <= @ledger.issued and every ticket: Ticket {
+    if @is_open(ticket) and @ledger.batch_of(ticket) == @current.id { @current.open_from <= ticket }
   }
 
   // Two batches are never joined, since a synchronization point can't lose its turn to be sent
@@ -200,7 +194,7 @@ pub type Pipeline<Command: Owned, Kind: Owned, Reply: Owned> {
   claim every pub method except [submit, receive, disconnect, reconnect, suspend] {
     @is_cutting == old @is_cutting
   }
-  claim every pub method except [submit, reconnect] { @batch == old @batch }
+  claim every pub method except [submit, reconnect] { @current.id == old @current.id }
 
   // No ticket is used twice, and only `next_to_send` sends.
   claim every pub method except [submit] {

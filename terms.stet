@@ -42,7 +42,7 @@ spec fn Pipeline.is_fresh(self) -> Bool {
     and not @is_cutting
     and not @is_suspended
     and @switching is none
-    and Int(@batch) == @ledger.issued
+    and Int(@current.id) == @ledger.issued
 }
 
 // Whether an entry says what its command was submitted with.
@@ -91,9 +91,11 @@ spec fn Pipeline.owes_sync_point(self, batch: Batch) -> Bool {
 
 // Whether suspending has to cut this batch.
 spec fn Pipeline.must_cut(self, batch: Batch) -> Bool {
-  @begun == batch or @abandoned.has(batch) or any entry in @in_flight {
-    entry.batch == batch and not (@is_open(entry.ticket) and @has_try_left(entry.ticket))
-  }
+  @ledger.batches.last_answered == batch
+    or @ledger.batches.to_cut.has(batch)
+    or any entry in @in_flight {
+      entry.batch == batch and not (@is_open(entry.ticket) and @has_try_left(entry.ticket))
+    }
 }
 
 spec fn Pipeline.has_try_left(self, ticket: Ticket) -> Bool {
@@ -223,7 +225,7 @@ spec fn cuts<Command: Owned, Kind: Owned, Reply: Owned>(
 
 // Whether all that has happened to a ledger is that these entries were canceled, from the ticket
 // `first` to the end of this batch.
-spec fn gives_up<Command: Owned, Kind: Owned, Reply: Owned>(
+spec fn cancels<Command: Owned, Kind: Owned, Reply: Owned>(
   before: Ledger<Command, Reply>,
   after: Ledger<Command, Reply>,
   entries: [Entry<Kind>],
@@ -231,6 +233,7 @@ spec fn gives_up<Command: Owned, Kind: Owned, Reply: Owned>(
   batch: Batch,
 ) -> Bool {
   after.has_history_of(before)
+    and after.batches.last_answered == before.batches.last_answered
     and after.only_adds(before, event => event.is_canceled())
     and every ticket: Ticket {
       after.open.has(ticket)

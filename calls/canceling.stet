@@ -11,7 +11,8 @@ part of pipeline
 // submitted to its batch.
 pub fn Pipeline.cancel(edit self, ticket: Ticket) -> Cancellation {
   // Nothing moves in line, and no other command is touched.
-  claim identical(self, Pipeline { ..old self, ledger: @ledger, abandoned: @abandoned })
+  claim identical(self, Pipeline { ..old self, ledger: @ledger })
+  claim @ledger.batches.last_answered == old @ledger.batches.last_answered
   claim @ledger.only_adds(
     old @ledger,
     event => event.is_outcome_of(ticket) and event.recipient() is none,
@@ -45,9 +46,9 @@ pub fn Pipeline.cancel(edit self, ticket: Ticket) -> Cancellation {
 
   open = @ledger.open.get(ticket) else return :already_finished
   is_sent = open.is_sent
-  ends_others = open.is_sync_point and open.batch != Batch(Int(ticket))
+  ends_others = open.is_sync_point and open.batch.first_ticket() != ticket
   if (open.changes_mode and is_sent) or (ends_others and not is_sent) { return :refused }
-  give_up(ticket, edit @ledger, edit @abandoned)
+  @ledger.cancel(ticket)
   :canceled
 }
 
@@ -62,9 +63,10 @@ pub fn Pipeline.cancel_batch(edit self, ticket: Ticket) -> Cancellation {
   claim identical(self, Pipeline {
     ..old self,
     ledger: @ledger,
-    abandoned: @abandoned,
-    canceled_until: @canceled_until,
+    current: CurrentBatch { ..old @current, open_from: @current.open_from },
   })
+
+  claim @ledger.batches.last_answered == old @ledger.batches.last_answered
 
   // It cancels all that's left of the batch and nothing else, or it changes nothing.
   spec chosen = old @ledger.batch_of(ticket)
@@ -88,13 +90,14 @@ pub fn Pipeline.cancel_batch(edit self, ticket: Ticket) -> Cancellation {
   batch = @ledger.open.get(ticket)?.batch else return :already_finished
   if @is_changing_mode(batch) or @is_half_sent(batch) { return :refused }
 
-  var first = Ticket(Int(batch))
-  if batch == @batch {
-    first = max(first, replace(edit @canceled_until, Ticket(@ledger.issued)))
+  first = if batch == @current.id {
+    replace(edit @current.open_from, @ledger.next_ticket())
+  } else {
+    batch.first_ticket()
   }
 
-  give_up_batch(@in_flight, batch, first, edit @ledger, edit @abandoned)
-  give_up_batch(@waiting, batch, first, edit @ledger, edit @abandoned)
+  cancel_entries(@in_flight, batch, first, edit @ledger)
+  cancel_entries(@waiting, batch, first, edit @ledger)
   prove every other: Ticket {
     @is_open(other) == ((old self).is_open(other) and @ledger.batch_of(other) != batch)
   }
@@ -115,42 +118,29 @@ fn Pipeline.is_half_sent(self, batch: Batch) -> Bool {
   claim result == @owes_sync_point(batch)
 
   proof batches_are_in_order(self)
-  @ledger.last_batch_sent == batch
+  @ledger.batches.last_sent == batch
     and @waiting.get(end_of_batch(@waiting, batch) - 1) is some(entry)
     and entry.batch == batch
     and entry.is_sync_point
 }
 
-// Gives up on each of these entries from the ticket `first` to the end of its batch.
-fn give_up_batch<Command: Owned, Kind: Owned, Reply: Owned>(
+// Cancels each of these entries from the ticket `first` to the end of its batch.
+fn cancel_entries<Command: Owned, Kind: Owned, Reply: Owned>(
   entries: Deque<Entry<Kind>>,
   batch: Batch,
   first: Ticket,
   edit ledger: Ledger<Command, Reply>,
-  edit abandoned: Set<Batch>,
 ) {
   proved require is_in_order(entries.items()) and is_in_batch_order(entries.items())
   proved require every entry in entries { entry.batch == ledger.batch_of(entry.ticket) }
-  claim gives_up(old ledger, ledger, entries.items(), first, batch)
+  claim cancels(old ledger, ledger, entries.items(), first, batch)
 
   start = entries.size.partition_point(at => entries[at].ticket < first)
   for at in start..end_of_batch(entries, batch) {
-    invariant gives_up(old ledger, ledger, entries.items()[..at], first, batch)
+    invariant cancels(old ledger, ledger, entries.items()[..at], first, batch)
 
-    give_up(entries[at].ticket, edit ledger, edit abandoned)
+    ledger.cancel(entries[at].ticket)
   }
-}
-
-// Withdraws or abandons a command, unless it already has its outcome. A carried one that's waiting
-// is `withdrawn` from this connection, and `Ledger.finish` reports that as `abandoned`.
-fn give_up<Command: Owned, Reply: Owned>(
-  ticket: Ticket,
-  edit ledger: Ledger<Command, Reply>,
-  edit abandoned: Set<Batch>,
-) {
-  open = ledger.open.get(ticket) else return
-  if open.was_sent_earlier and not open.is_sent { abandoned.add(open.batch) }
-  ledger.finish(ticket, if open.is_sent { :abandoned } else { :withdrawn })
 }
 
 // The number of entries that are in this batch or an earlier one.

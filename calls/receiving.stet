@@ -29,6 +29,7 @@ pub fn Pipeline.receive<Command: Owned, Kind: Owned + Equal, Reply: Owned>(
       and may_be_unsolicited {
     identical(self, Pipeline { ..old self, ledger: @ledger })
       and identical(@ledger.open, old @ledger.open)
+      and identical(@ledger.batches, old @ledger.batches)
       and identical(@events(), (old self).events() + [:unsolicited(old reply)])
   }
 
@@ -133,7 +134,7 @@ pub fn Pipeline.receive<Command: Owned, Kind: Owned + Equal, Reply: Owned>(
   match head.shape.fit(head.progress, kind, head.is_sync_point) {
     :continues(progress) => {
       head.progress = progress
-      @begun = head.batch
+      @ledger.note_answer(head.batch)
       @ledger.add_part(head.ticket, reply)
 
       // The same commands are still in flight. Without this, the proof's search is long.
@@ -230,7 +231,7 @@ fn Pipeline.finish_head(edit self, take outcome: Outcome<Reply>) {
   claim @spares_line(old self)
 
   head = @in_flight.pop_front() else panic("the caller has just looked at the first command")
-  @begun = head.batch
+  @ledger.note_answer(head.batch)
   if head.travel == :alone and outcome is :answered(_) | :unconfirmed { @switching = head.ticket }
   @ledger.finish(head.ticket, outcome)
 }
@@ -249,9 +250,10 @@ fn Pipeline.pass_silent_commands(edit self) {
     ..old self,
     in_flight: @in_flight,
     ledger: @ledger,
-    begun: @begun,
     switching: @switching,
   })
+
+  claim identical(@ledger.batches.to_cut, old @ledger.batches.to_cut)
 
   claim if old @in_flight.items().first() is some(head)
       and head.travel == :alone

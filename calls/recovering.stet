@@ -12,7 +12,6 @@ pub fn Pipeline.disconnect(edit self) {
   @is_skipping = false
   @is_cutting = false
   @switching = none
-  @abandoned.clear()
   @waiting.clear()
   @in_flight.clear()
   @ledger.cut_off_all()
@@ -24,9 +23,13 @@ pub fn Pipeline.reconnect(edit self) {
   // Nothing from the old connection is left to take the new one's replies, or to be sent on it.
   claim @is_fresh() and @ledger.cuts_off(old @ledger)
 
+  // The ledger still names the last batch that was sent. That's harmless, since the batch has
+  // ended, and every later one has a new name.
+  claim if @ledger.batches.last_sent is some(batch) { batch < @current.id }
+
   @disconnect()
   @is_stopped = false
-  @batch = Batch(@ledger.issued)
+  @current = CurrentBatch.starting_at(@ledger.next_ticket())
 }
 
 // Keeps what can safely go on the next connection, because this one is gone. Each batch is carried
@@ -46,7 +49,7 @@ pub fn Pipeline.suspend(edit self) {
   }
 
   claim if not does_nothing {
-    @is_cutting == (old @is_cutting or (old self).must_cut(@batch)) and not @is_skipping
+    @is_cutting == (old @is_cutting or (old self).must_cut(@current.id)) and not @is_skipping
   }
 
   // The carried commands wait in their old order and as they were, and the others are cut off.
@@ -79,9 +82,7 @@ pub fn Pipeline.suspend(edit self) {
   @is_suspended = true
   @is_skipping = false
   @switching = none
-  if cut.has(@batch) { @is_cutting = true }
-  @begun = none
-  @abandoned.clear()
+  if cut.has(@current.id) { @is_cutting = true }
   cut_batches(@in_flight, cut, edit @ledger)
   cut_batches(@waiting, cut, edit @ledger)
   @in_flight.retain(entry => @ledger.open.has(entry.ticket))
@@ -106,8 +107,8 @@ pub fn Pipeline.resume(edit self) {
 fn Pipeline.batches_to_cut(self) -> Set<Batch> {
   claim every batch: Batch { result.has(batch) == @must_cut(batch) }
 
-  var cut = copy @abandoned
-  if @begun is some(batch) { cut.add(batch) }
+  var cut = copy @ledger.batches.to_cut
+  if @ledger.batches.last_answered is some(batch) { cut.add(batch) }
   for entry in @in_flight {
     can_go_again = @ledger.open.get(entry.ticket) is some(open) and open.tries_left > 0
     if not can_go_again { cut.add(entry.batch) }

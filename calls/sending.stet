@@ -22,8 +22,8 @@ pub fn Pipeline.submit(
   claim @is_ticket_of(result, old command)
   claim @ledger.changes_mode(result) == (travel != :pipelined)
   claim @ledger.tries(result) == tries and @ledger.is_sync_point(result) == is_sync_point
-  claim @ledger.batch_of(result) == old @batch
-  claim @batch == if is_sync_point { Batch(@ledger.issued) } else { old @batch }
+  claim @ledger.batch_of(result) == old @current.id
+  claim @current.id == if is_sync_point { Batch(@ledger.issued) } else { old @current.id }
   claim identical(@ledger.added[..Int(result)], old @ledger.added)
   claim @is_open(result) == not (is_unsent or is_skipped)
   claim @is_skipping == is_skipped and @is_cutting == (old @is_cutting and not is_sync_point)
@@ -38,7 +38,7 @@ pub fn Pipeline.submit(
         [
           Entry {
             ticket: result,
-            batch: old @batch,
+            batch: old @current.id,
             shape: old shape,
             travel,
             is_sync_point,
@@ -63,7 +63,7 @@ pub fn Pipeline.submit(
 
   @drop_finished_in_bulk()
   spec swept = self
-  ticket = @ledger.add(command, @batch, is_sync_point, travel != :pipelined, tries)
+  ticket = @ledger.add(command, @current.id, is_sync_point, travel != :pipelined, tries)
   prove every entry in @waiting {
     @ledger.open.has(entry.ticket) == swept.is_open(entry.ticket)
   }
@@ -73,7 +73,7 @@ pub fn Pipeline.submit(
   } else if @is_skipping and not is_sync_point {
     @ledger.finish(ticket, :skipped)
   } else {
-    @waiting.push_back(Entry { ticket, batch: @batch, shape, travel, is_sync_point })
+    @waiting.push_back(Entry { ticket, batch: @current.id, shape, travel, is_sync_point })
   }
 
   prove identical(
@@ -81,7 +81,7 @@ pub fn Pipeline.submit(
     swept.to_send(),
   )
   if is_sync_point {
-    @batch = Batch(@ledger.issued)
+    @current = CurrentBatch.starting_at(@ledger.next_ticket())
     @is_skipping = false
     @is_cutting = false
   }
