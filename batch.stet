@@ -12,9 +12,18 @@ internal fn Batch.starting_at(first: Ticket) -> Batch { Batch(Int(first)) }
 
 internal fn Batch.first_ticket(self) -> Ticket { Ticket(Int(self)) }
 
+// What has become of a batch whose synchronization point hasn't been submitted yet.
+internal type Fate =
+  | going
+  // The commands that join it are `skipped`, but for the synchronization point.
+  | failed
+  // The commands that join it are `unsent`, and so is the synchronization point.
+  | cut
+
 // The batch that the next command will join. It's replaced as a whole when that batch ends.
 internal data CurrentBatch {
   id: Batch,
+  fate: Fate = :going,
   // Each of its commands before this ticket has its outcome. This batch can grow after it's
   // canceled, and canceling it again mustn't go over those each time.
   open_from: Ticket,

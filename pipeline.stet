@@ -54,6 +54,15 @@ type Entry<Kind: Owned> {
 }
   claim @shape.is_silent() or @shape.has_stage(@progress)
 
+// How things stand with the connection.
+type State =
+  | running
+  // This command travels alone and has succeeded, and its outcome hasn't been taken. The server has
+  // changed its mode, and the user hasn't.
+  | switching(Ticket)
+  | suspended
+  | stopped
+
 // Tracks one connection at a time. `Command` and `Reply` are whatever the user writes and reads,
 // and are only passed along. `Kind` is how the user classifies replies.
 pub type Pipeline<Command: Owned, Kind: Owned, Reply: Owned> {
@@ -64,20 +73,13 @@ pub type Pipeline<Command: Owned, Kind: Owned, Reply: Owned> {
   // Sent, oldest first. The next reply belongs to the first of them.
   in_flight: Deque<Entry<Kind>> = Deque(),
   current: CurrentBatch = CurrentBatch.starting_at(Ticket(0)),
-  // A batch has failed, and the synchronization point that ends it hasn't been submitted yet.
-  is_skipping: Bool = false,
-  // A batch has been cut, and the synchronization point that ends it hasn't been submitted yet.
-  is_cutting: Bool = false,
-  // A command that travels alone, from when it succeeds on this connection until its outcome is
-  // taken. The server has changed its mode by then, and the user hasn't.
-  switching: Ticket? = none,
+  state: State = :running,
+  // These two show the state to users, and only `enter` sets them.
   pub readonly is_suspended: Bool = false,
   pub readonly is_stopped: Bool = false,
 }
-  // A stopped pipeline has given every command its outcome.
-  claim if @is_stopped {
-    @waiting.is_empty() and @in_flight.is_empty() and @ledger.open.is_empty()
-  }
+  claim @is_suspended == (@state == :suspended) and @is_stopped == (@state == :stopped)
+  claim @can_be_in(@state)
 
   // No command is forgotten: one that has no outcome is still in line.
   claim every ticket: Ticket {
@@ -152,15 +154,6 @@ pub type Pipeline<Command: Owned, Kind: Owned, Reply: Owned> {
     }
   }
 
-  // No reply is due while the user has yet to switch modes.
-  claim if @switching is some(ticket) {
-    @in_flight.is_empty()
-      and not (@is_stopped or @is_suspended)
-      and @sent_here().has(ticket)
-      and @ledger.changes_mode(ticket)
-      and not @reported().has(ticket)
-  }
-
   claim every pub method except [
     next_to_send,
     receive,
@@ -168,7 +161,7 @@ pub type Pipeline<Command: Owned, Kind: Owned, Reply: Owned> {
     disconnect,
     reconnect,
     suspend,
-  ] { @switching == old @switching }
+  ] { @switching() == (old self).switching() }
 
   // The user is never left waiting for a reply to a command that gets none. Helpers break this
   // partway through a call, so it's claimed of `new` and of the public methods.
@@ -177,22 +170,19 @@ pub type Pipeline<Command: Owned, Kind: Owned, Reply: Owned> {
   }
 
   // While a failed batch is still being submitted, all that was in line has been skipped.
-  claim if @is_skipping { @line().is_empty() and not @is_stopped }
-
-  claim if @is_suspended { @in_flight.is_empty() and not @is_stopped }
-  claim not (@is_cutting and @is_stopped)
+  claim if @is_skipping() { @line().is_empty() }
 
   // No other call stops, suspends or starts a pipeline, or fails, cuts or ends a batch.
   claim every pub method except [receive, disconnect, reconnect] { @is_stopped == old @is_stopped }
   claim every pub method except [submit, receive, disconnect, reconnect, suspend] {
-    @is_skipping == old @is_skipping
+    @is_skipping() == (old self).is_skipping()
   }
 
   claim every pub method except [suspend, resume, disconnect, reconnect] {
     @is_suspended == old @is_suspended
   }
   claim every pub method except [submit, receive, disconnect, reconnect, suspend] {
-    @is_cutting == old @is_cutting
+    @is_cutting() == (old self).is_cutting()
   }
   claim every pub method except [submit, reconnect] { @current.id == old @current.id }
 
@@ -246,17 +236,32 @@ pub fn Pipeline.next_event(edit self) -> Event<Command, Reply>? {
   }
 
   // Replies are shut out until that very outcome is taken.
-  claim if result is some(:finished(finished)) and old @switching == finished.ticket {
-    @switching is none
+  claim if result is some(:finished(finished)) and (old self).switching() == finished.ticket {
+    @switching() is none
   } else {
-    @switching == old @switching
+    @switching() == (old self).switching()
   }
 
-  event = try @ledger.next_event()
-  if event is :finished(finished) and @switching == finished.ticket { @switching = none }
-  event
+  if @state is :switching(ticket)
+      and @ledger.events.first() is some(:finished(finished))
+      and finished.ticket == ticket {
+    @enter(:running)
+  }
+
+  @ledger.next_event()
 }
 
 // The number of commands that were sent and are still in line. That includes abandoned ones, and
 // silent ones that are behind another.
 pub fn Pipeline.in_flight_count(self) -> Size { @in_flight.size }
+
+// Changes the state, once the line is ready for that.
+fn Pipeline.enter(edit self, state: State) {
+  proved require @can_be_in(state)
+
+  @state = state
+  @is_suspended = state == :suspended
+  @is_stopped = state == :stopped
+}
+
+fn Pipeline.has_connection(self) -> Bool { @state is :running | :switching(_) }

@@ -33,15 +33,41 @@ pub spec fn Pipeline.is_open(self, ticket: Ticket) -> Bool { @ledger.open.has(ti
 // The events that haven't been taken yet, oldest first.
 spec fn Pipeline.events(self) -> [Event<Command, Reply>] { @ledger.events.items() }
 
+// Whether the line is as this state needs it to be.
+spec fn Pipeline.can_be_in(self, state: State) -> Bool {
+  match state {
+    :running => true
+    // No reply is due while the user has yet to switch modes.
+    :switching(ticket) => @in_flight.is_empty()
+      and @sent_here().has(ticket)
+      and @ledger.changes_mode(ticket)
+      and not @reported().has(ticket)
+    :suspended => @in_flight.is_empty()
+    // Every command has its outcome.
+    :stopped => @waiting.is_empty() and @in_flight.is_empty() and @ledger.open.is_empty()
+  }
+}
+
+// The command whose outcome has to be taken before any reply is let in.
+spec fn Pipeline.switching(self) -> Ticket? {
+  if @state is :switching(ticket) { ticket } else { none }
+}
+
+// Whether the next command would join a batch that has failed, in a pipeline that hasn't stopped.
+spec fn Pipeline.is_skipping(self) -> Bool { @current.fate == :failed and not @is_stopped }
+
+// Whether it would join a batch that has been cut, in a pipeline that hasn't stopped.
+spec fn Pipeline.is_cutting(self) -> Bool { @current.fate == :cut and not @is_stopped }
+
 // Whether it's running, with nothing in line and a new batch.
 spec fn Pipeline.is_fresh(self) -> Bool {
   @line().is_empty()
     and @ledger.open.is_empty()
-    and not @is_skipping
+    and not @is_skipping()
     and not @is_stopped
-    and not @is_cutting
+    and not @is_cutting()
     and not @is_suspended
-    and @switching is none
+    and @switching() is none
     and Int(@current.id) == @ledger.issued
 }
 

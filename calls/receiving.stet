@@ -11,13 +11,13 @@ pub fn Pipeline.receive<Command: Owned, Kind: Owned + Equal, Reply: Owned>(
   take reply: Reply,
 ) {
   claim if old @is_stopped or old @is_suspended { identical(self, old self) }
-  spec may_be_unsolicited = (old @unsolicited).has(kind) and old @switching is none
+  spec may_be_unsolicited = (old @unsolicited).has(kind) and (old self).switching() is none
   claim @is_stopped
     == (old @is_stopped
       or not (old @is_suspended or (old self).expects(kind) or may_be_unsolicited))
 
   // What was sent in the old mode can't pass for something that was sent in the new one.
-  claim if old @switching is not none {
+  claim if (old self).switching() is not none {
     @is_stopped
       and @ledger.only_adds(old @ledger, event => event.is_cut_off() or event is :unexpected(_))
   }
@@ -79,9 +79,9 @@ pub fn Pipeline.receive<Command: Owned, Kind: Owned + Equal, Reply: Owned>(
   claim if first is some(head)
       and head.travel == :alone
       and head.shape.fit(head.progress, kind, head.is_sync_point) is :completes {
-    @switching == head.ticket
+    @switching() == head.ticket
   } else {
-    @switching is none
+    @switching() is none
   }
 
   // A batch error is the last reply that its command takes, wherever that is in its batch.
@@ -119,17 +119,21 @@ pub fn Pipeline.receive<Command: Owned, Kind: Owned + Equal, Reply: Owned>(
     event => not event.is_unconfirmed() or ends_silent(event, old @in_flight.items()),
   )
 
-  claim @is_skipping
-    == if fails_batch { batch.size == rest.size } else { old @is_skipping and not @is_stopped }
+  claim @is_skipping()
+    == if fails_batch {
+      batch.size == rest.size and not @is_cutting()
+    } else {
+      (old self).is_skipping() and not @is_stopped
+    }
 
-  claim @is_cutting == (old @is_cutting and not @is_stopped)
+  claim @is_cutting() == ((old self).is_cutting() and not @is_stopped)
 
   // No reply to a synchronization point skips a command, now or when it's submitted.
   claim if first is some(head) and head.is_sync_point {
-    @ledger.only_adds(old @ledger, event => event.skipped() is none) and not @is_skipping
+    @ledger.only_adds(old @ledger, event => event.skipped() is none) and not @is_skipping()
   }
 
-  if @is_stopped or @is_suspended { return }
+  if not @has_connection() { return }
   edit head = @in_flight.first() else return @receive_misfit(kind, reply)
   match head.shape.fit(head.progress, kind, head.is_sync_point) {
     :continues(progress) => {
@@ -217,7 +221,7 @@ fn Pipeline.receive_misfit<Command: Owned, Kind: Owned + Equal, Reply: Owned>(
   kind: Kind,
   take reply: Reply,
 ) {
-  if @unsolicited.has(kind) and @switching is none { return @ledger.add_unsolicited(reply) }
+  if @unsolicited.has(kind) and @state == :running { return @ledger.add_unsolicited(reply) }
 
   // Either it may be forged, or we've lost our place in the stream, and then any later reply could
   // go to the wrong command.
@@ -232,8 +236,9 @@ fn Pipeline.finish_head(edit self, take outcome: Outcome<Reply>) {
 
   head = @in_flight.pop_front() else panic("the caller has just looked at the first command")
   @ledger.note_answer(head.batch)
-  if head.travel == :alone and outcome is :answered(_) | :unconfirmed { @switching = head.ticket }
+  starts_switch = head.travel == :alone and outcome is :answered(_) | :unconfirmed
   @ledger.finish(head.ticket, outcome)
+  if starts_switch { @enter(:switching(head.ticket)) }
 }
 
 // A command that expects no reply is done as soon as it's the first in flight.
@@ -250,7 +255,7 @@ fn Pipeline.pass_silent_commands(edit self) {
     ..old self,
     in_flight: @in_flight,
     ledger: @ledger,
-    switching: @switching,
+    state: @state,
   })
 
   claim identical(@ledger.batches.to_cut, old @ledger.batches.to_cut)
@@ -258,9 +263,9 @@ fn Pipeline.pass_silent_commands(edit self) {
   claim if old @in_flight.items().first() is some(head)
       and head.travel == :alone
       and head.shape.is_silent() {
-    @switching == head.ticket
+    @switching() == head.ticket
   } else {
-    @switching == old @switching
+    @switching() == (old self).switching()
   }
 
   claim @ledger.only_adds(old @ledger, event => ends_silent(event, old @in_flight.items()))
@@ -280,7 +285,8 @@ fn Pipeline.skip_batch(edit self) {
 
   spec line = (old self).line()
   spec batch = line[..batch_size(line)]
-  claim @line() == line[batch.size..] and @is_skipping == (batch.size == line.size)
+  claim @line() == line[batch.size..]
+    and @is_skipping() == (batch.size == line.size and not @is_cutting())
   claim @in_flight.items() == old @in_flight.items()[batch_size(old @in_flight.items())..]
   claim skips(old @ledger, @ledger, batch)
   claim @spares_line(old self)
@@ -288,7 +294,7 @@ fn Pipeline.skip_batch(edit self) {
   skip_to_sync_point(edit @in_flight, edit @ledger)
   if not @in_flight.is_empty() { return }
   skip_to_sync_point(edit @waiting, edit @ledger)
-  @is_skipping = @waiting.is_empty()
+  if @waiting.is_empty() and @current.fate == :going { @current.fate = :failed }
 }
 
 fn skip_to_sync_point<Command: Owned, Kind: Owned, Reply: Owned>(

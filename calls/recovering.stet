@@ -7,14 +7,10 @@ part of pipeline
 pub fn Pipeline.disconnect(edit self) {
   claim @is_stopped and not @is_suspended and @ledger.cuts_off(old @ledger)
 
-  @is_stopped = true
-  @is_suspended = false
-  @is_skipping = false
-  @is_cutting = false
-  @switching = none
   @waiting.clear()
   @in_flight.clear()
   @ledger.cut_off_all()
+  @enter(:stopped)
 }
 
 // Disconnects, and then starts again for a new connection. Unlike a new pipeline, this one goes on
@@ -28,8 +24,8 @@ pub fn Pipeline.reconnect(edit self) {
   claim if @ledger.batches.last_sent is some(batch) { batch < @current.id }
 
   @disconnect()
-  @is_stopped = false
   @current = CurrentBatch.starting_at(@ledger.next_ticket())
+  @enter(:running)
 }
 
 // Keeps what can safely go on the next connection, because this one is gone. Each batch is carried
@@ -49,7 +45,9 @@ pub fn Pipeline.suspend(edit self) {
   }
 
   claim if not does_nothing {
-    @is_cutting == (old @is_cutting or (old self).must_cut(@current.id)) and not @is_skipping
+    @is_cutting()
+        == ((old self).is_cutting() or (old self).is_skipping() or (old self).must_cut(@current.id))
+      and not @is_skipping()
   }
 
   // The carried commands wait in their old order and as they were, and the others are cut off.
@@ -70,7 +68,10 @@ pub fn Pipeline.suspend(edit self) {
     }
   }
 
-  if @is_stopped or @is_suspended { return }
+  if not @has_connection() { return }
+
+  // A switch of modes ends with its connection, and the ledger is about to forget what that sent.
+  @enter(:running)
   proof batches_are_in_order(self)
   cut = @batches_to_cut()
 
@@ -79,10 +80,7 @@ pub fn Pipeline.suspend(edit self) {
     open.tries_left > 0 or (has_ticket(@in_flight.items(), ticket) and cut.has(open.batch))
   }
 
-  @is_suspended = true
-  @is_skipping = false
-  @switching = none
-  if cut.has(@current.id) { @is_cutting = true }
+  if @current.fate == :failed or cut.has(@current.id) { @current.fate = :cut }
   cut_batches(@in_flight, cut, edit @ledger)
   cut_batches(@waiting, cut, edit @ledger)
   @in_flight.retain(entry => @ledger.open.has(entry.ticket))
@@ -92,14 +90,17 @@ pub fn Pipeline.suspend(edit self) {
   prove every ticket: Ticket {
     if @ledger.open.has(ticket) { has_ticket(@waiting.items(), ticket) }
   }
+
+  @enter(:suspended)
 }
 
 // Lets a suspended pipeline send again, once the new connection's handshake is done. It does
 // nothing to any other.
 pub fn Pipeline.resume(edit self) {
-  claim identical(self, Pipeline { ..old self, is_suspended: false })
+  spec state = if old @is_suspended { State.running } else { old @state }
+  claim identical(self, Pipeline { ..old self, state, is_suspended: false })
 
-  @is_suspended = false
+  if @is_suspended { @enter(:running) }
 }
 
 // The batches in which a command has had a reply, has an outcome other than `withdrawn`, or has no

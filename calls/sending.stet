@@ -16,8 +16,8 @@ pub fn Pipeline.submit(
   is_sync_point: Bool = false,
   tries: Tries = 1,
 ) -> ignorable Ticket {
-  spec is_skipped = old @is_skipping and not is_sync_point
-  spec is_unsent = old @is_stopped or old @is_cutting
+  spec is_skipped = (old self).is_skipping() and not is_sync_point
+  spec is_unsent = old @is_stopped or (old self).is_cutting()
   claim Int(result) == old @ledger.issued and @ledger.issued == old @ledger.issued + 1
   claim @is_ticket_of(result, old command)
   claim @ledger.changes_mode(result) == (travel != :pipelined)
@@ -26,7 +26,8 @@ pub fn Pipeline.submit(
   claim @current.id == if is_sync_point { Batch(@ledger.issued) } else { old @current.id }
   claim identical(@ledger.added[..Int(result)], old @ledger.added)
   claim @is_open(result) == not (is_unsent or is_skipped)
-  claim @is_skipping == is_skipped and @is_cutting == (old @is_cutting and not is_sync_point)
+  claim @is_skipping() == is_skipped
+    and @is_cutting() == ((old self).is_cutting() and not is_sync_point)
 
   // It goes behind the others that are still to be sent. Its answer starts at the first stage, with
   // no error.
@@ -68,9 +69,9 @@ pub fn Pipeline.submit(
     @ledger.open.has(entry.ticket) == swept.is_open(entry.ticket)
   }
 
-  if @is_stopped or @is_cutting {
+  if @is_stopped or @current.fate == :cut {
     @ledger.finish(ticket, :unsent)
-  } else if @is_skipping and not is_sync_point {
+  } else if @current.fate == :failed and not is_sync_point {
     @ledger.finish(ticket, :skipped)
   } else {
     @waiting.push_back(Entry { ticket, batch: @current.id, shape, travel, is_sync_point })
@@ -80,11 +81,7 @@ pub fn Pipeline.submit(
     swept.waiting.items().filter(entry => @ledger.open.has(entry.ticket)),
     swept.to_send(),
   )
-  if is_sync_point {
-    @current = CurrentBatch.starting_at(@ledger.next_ticket())
-    @is_skipping = false
-    @is_cutting = false
-  }
+  if is_sync_point { @current = CurrentBatch.starting_at(@ledger.next_ticket()) }
 
   ticket
 }
@@ -159,9 +156,9 @@ pub fn Pipeline.next_to_send<Command: Owned + Copy, Kind: Owned, Reply: Owned>(
       and (old self).next_in_line() is some(entry)
       and entry.travel == :alone
       and entry.shape.is_silent() {
-    @switching == entry.ticket
+    @switching() == entry.ticket
   } else {
-    @switching == old @switching
+    @switching() == (old self).switching()
   }
 
   // Sending ends no command but a silent one.
