@@ -9,7 +9,8 @@
 
 pub module
 
-part calls/sending, calls/receiving, calls/canceling, calls/recovering, terms
+part calls/sending, calls/receiving, calls/canceling, calls/recovering
+part terms, calls/receiving_rules
 
 must only panic explicitly
 
