@@ -46,3 +46,10 @@ internal data BatchHistory {
   // too, and the entries that show it may have been dropped by then.
   to_cut: Set<Batch> = Set(),
 }
+
+// Forgets all of it. The set keeps its memory, since growing it again would take more.
+internal fn BatchHistory.clear(edit self) {
+  @last_sent = none
+  @last_answered = none
+  @to_cut.clear()
+}

@@ -246,7 +246,7 @@ internal fn Ledger.carry_over(edit self, in_flight: [Ticket]) {
 
   @sent_earlier = proof_only(@sent_earlier + @sent_here.filter(ticket => @open.has(ticket)))
   @sent_here = proof_only([])
-  @batches = BatchHistory {}
+  @batches.clear()
   for at, ticket in in_flight {
     invariant every other: Ticket { @open.has(other) == old @open.has(other) }
     invariant every other, entry in @open {
