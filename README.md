@@ -1,10 +1,24 @@
 # pipeline
-Pairs unnumbered replies with the commands that caused them, for protocols that answer strictly in
-order, such as SMTP, POP3, Redis and PostgreSQL. You describe each command's answer and classify each
-reply. The package says what can be sent, and what became of each command. It does no input or output
-and keeps no timers, so it fits any transport.
+This package helps you write a client that sends many commands without waiting for each answer. It's for
+protocols that answer strictly in order and don't number their replies, such as SMTP, POP3, Redis and
+PostgreSQL. It pairs each reply with the command that caused it, even when commands are canceled, batches
+fail or the connection is lost.
 
-Add it to a project with `stet add PATH/TO/THIS/FOLDER local/pipeline`.
+You describe each command's answer, and classify each reply. The package says what can be sent, and what
+became of each command. It does no input or output and keeps no timers, so it fits any transport.
+
+Its main rules are [proved](#whats-proved), and the rest are [only tested](#whats-only-tested). Read its
+[limits](#limits) before you rely on it.
+
+## Getting started
+Make a project, and add the package to it.
+```sh
+stet new app tool empty
+cd app
+stet add PATH/TO/THIS/FOLDER local/pipeline
+```
+Put this program in src/main.stet, and run it with `stet run`. It sends three commands, cancels the first,
+and loses its connection before the third is answered.
 
 ```stet
 import local/pipeline { Pipeline, Shape }
@@ -38,6 +52,7 @@ fn main() {
   }
 }
 ```
+It prints this:
 ```text
 write get a
 write get b
@@ -47,25 +62,43 @@ part of #1: b=2
 get b: answered
 get c: may_have_run
 ```
-[demo/main.stet](demo/main.stet) is a mail client to start from. Its `Client.run` is the loop that a
-real program needs: take the events, send what can go, and only then wait for a reply. It
-assumes that the server offers PIPELINING, which a real client has to check in EHLO's answer. It writes a
-body only if that message's own MAIL was accepted, and gives up the connection if it's asked for any other.
+`submit` puts a command in *line*, with the *shape* of the answer that it expects, and returns a *ticket* that
+names it. Each command ends with exactly one *outcome*, which you take as an event.
+
+### The demo
+[demo/main.stet](demo/main.stet) is a mail client to start from. To see it talk to a scripted server, run
+`stet run demo/main.stet` in this folder. Its `Client.run` is the loop that a real program needs: it takes the
+events, sends what can go, and only then waits for a reply. It writes a body only if that message's own MAIL
+was accepted, and gives up the connection if it's asked for any other.
+- It assumes that the server offers PIPELINING, which a real client has to check in EHLO's answer.
+- It trusts a server that accepts MAIL to have dropped the old recipients, even if RSET was refused. A server
+  that kept them would send them the new message too.
+- `Client.run` gives up by returning, with the pipeline stopped. A real client must close its socket then.
 
 ## Calls
 | Call | What it does |
 |-|-|
-| `submit(command, shape, travel, is_sync_point, tries)` | Puts a command in line, and returns its ticket. The last three are optional. |
-| `next_to_send()` | Returns a copy of the next command to write, if one can safely go. It now counts as sent, even if the write fails. |
-| `receive(kind, reply)` | Takes in one reply. |
-| `next_event()` | Returns the oldest part, outcome, unsolicited message or unexpected reply. |
-| `cancel(ticket)` | Gives a command its outcome now. It returns `canceled`, `already_finished` or `refused`. |
-| `cancel_batch(ticket)` | Does that for all that's left of the command's batch, or for none of it, with the same results. See "Canceling". |
-| `disconnect()` | Stops the pipeline, and gives every command its outcome. |
-| `reconnect()` | Does the same, and starts again for a new connection, with a new batch and no suspension. Old tickets stay harmless, which they wouldn't with a new pipeline. Take the old connection's events before you open the new one. |
-| `suspend()`, `resume()` | Keep the batches that can safely go on a new connection, and then go on sending. See "Recovering from a lost connection". |
-| `in_flight_count()` | How many commands are in flight, including abandoned ones and silent ones behind another. It's 0 just when no reply is due. |
-| `is_stopped`, `is_suspended` | Whether it has stopped, and whether it's suspended. It's never both. |
+| `submit(command, shape, travel, is_sync_point, tries)` | It puts a command in line, and returns its ticket. The last three arguments are optional. |
+| `next_to_send()` | It returns a copy of the next command to write, if one can safely go. That now counts as sent, even if the write fails. |
+| `receive(kind, reply)` | It takes in one reply. |
+| `next_event()` | It returns the oldest part, outcome, unsolicited message or unexpected reply. |
+| `cancel(ticket)` | It gives a command its outcome now, and returns `canceled`, `already_finished` or `refused`. |
+| `cancel_batch(ticket)` | It does that for all that's left of the command's batch, or for none of it, with the same results. See "Canceling". |
+| `disconnect()` | It stops the pipeline, and gives every command its outcome. |
+| `reconnect()` | It does the same, and starts again for a new connection, with a new batch and no suspension. Old tickets stay harmless, which they wouldn't with a new pipeline. Take the old connection's events before you open the new one. |
+| `suspend()`, `resume()` | They keep the batches that can safely go on a new connection, and then go on sending. Take the old connection's events between the two. See "Recovering from a lost connection". |
+| `in_flight_count()` | It counts the commands in flight, including abandoned ones and silent ones behind another. It's 0 just when no reply is due. |
+| `is_stopped`, `is_suspended` | These fields say whether the pipeline has stopped, and whether it's suspended. It's never both. |
+
+**A ticket means something only to the pipeline that gave it out.** Every pipeline counts from 0, so another
+one's ticket would cancel an unrelated command.
+
+## Limits
+Four limits are checked on every call, and breaking one is a panic:
+- `tries` has to be at least 1.
+- The count that's given to `Shape.exactly` has to be at least 1.
+- `or_error` can't be used on a silent shape.
+- `then` and `or_error` can't give one kind of error two different rules.
 
 There's no limit on depth. To keep a window, send only while `in_flight_count()` is below it. You need
 one if your writes block, or you and the server can both get stuck writing. If the server holds its
@@ -75,11 +108,17 @@ A command costs well under a microsecond on average, and about 380 bytes plus it
 Memory follows the most commands that were waiting, in flight or had an event to take at one time, however
 many were withdrawn.
 
-`exactly` adds about 60 bytes for each reply. A repeated error rule costs nothing once the shape is built,
-but adding a rule searches those that it has, so 10,000 different kinds of error take about 0.1 s. Build a
-long shape from its start, as `shape.then(piece)`, since `then` moves all of its argument's stages.
+**Each command in line has its own copy of its shape,** and those 380 bytes are for a small one. A million
+commands whose shape has 200 kinds of error take about 2 GB. `exactly` adds about 60 bytes for each reply, and
+more if it lists many kinds.
+
+A repeated error rule costs nothing once the shape is built, but adding a rule searches those that it has, so
+10,000 different kinds of error take about 0.1 s. Build a long shape from its start, as `shape.then(piece)`,
+since `then` moves all of its argument's stages.
 
 ## Shapes
+A shape says which kinds of reply make up one command's answer.
+
 | Shape | The answer is | As for |
 |-|-|-|
 | `Shape.one(kinds)` | one reply | Redis GET |
@@ -187,10 +226,13 @@ name alone.
 
 A command that was sent on an earlier connection may have run there. So it's `abandoned` where it would
 be `withdrawn`, and `may_have_run` where it would be `unsent` or `skipped`. If it's `answered` or `failed`,
-that's how its last try went.
+that's how its last try went. **So a `failed` command may have run on an earlier try,** and its outcome doesn't
+show that.
 
 ## Changing the mode
-Submit such a command with `:alone` (STARTTLS), or with `:last` if it may follow others (SMTP DATA).
+Some commands change how the server reads what follows them. Submit such a command with `:alone` (STARTTLS), or
+with `:last` if it may follow others (SMTP DATA).
+
 Nothing is sent behind it until you've taken its outcome, so that's the time to switch modes, or to
 disconnect if it failed. The same goes for one that's skipped, withdrawn or unsent: once you've taken
 that outcome, the commands behind it go out in the old mode, unless you cancel them or disconnect.
@@ -211,9 +253,10 @@ that failed or that travels last, nor the new connection after `suspend` or `rec
   `:last`, if it may follow others.
 
 ## Batches
-A batch ends at a command that's submitted with `is_sync_point: true`. A `:skips_batch` error skips
-every command up to that one, including those that you submit later. So end the failed batch before you
-retry its commands.
+A batch is a run of commands that belong together, such as a transaction. It ends at its *synchronization
+point*, which is a command that's submitted with `is_sync_point: true`. A `:skips_batch` error skips every
+command up to that one, including those that you submit later. So end the failed batch before you retry its
+commands.
 
 If the synchronization point itself gets such an error, it fails with that reply, and nothing is
 skipped. If your server still closes the answer after the error, use `:finishes_answer`. PostgreSQL's
@@ -294,15 +337,23 @@ safe to run again, even after the commands that followed it.
 
 A carried command gets no event, and waits again with its ticket and its place. A cut batch's commands
 end as at a disconnection. If you haven't submitted its synchronization point yet, what you submit up to
-and including that one is `unsent` at once, even after you resume.
+and including that one is `unsent` at once, even after you resume. That also goes for a batch that had already
+failed.
 
 **A line with no synchronization points is one endless batch.** Once any of its commands has had a reply,
 suspending cuts all of it, and everything that you submit afterward is `unsent`, until that batch ends or
 you reconnect. So submit a command that stands by itself, as most do in Redis, with
 `is_sync_point: true`.
 
-While it's suspended, nothing is sent and every reply is dropped, so do the handshake on a pipeline of
-its own. You can still submit, cancel and take events.
+**WATCH must be in its transaction's batch.** If it's answered as a batch of its own, the transaction can be
+carried without it, and then runs unwatched. A handshake can't restore that, since the key may have changed.
+
+While the pipeline is suspended, nothing is sent and every reply is dropped, so do the handshake on a pipeline
+of its own. That one counts its tickets from 0 too, so don't mix them with the main line's. You can still
+submit, cancel and take events.
+
+**Take the old connection's events before you call `resume`,** as for `reconnect`. Otherwise a prompt such as
+DATA's 354 still comes as a part, and you would answer it on the new connection.
 
 ```stet
 import local/pipeline { Pipeline, Shape }
@@ -371,8 +422,8 @@ INCR c: answered
   without it, unless you cancel them or disconnect.
 - Never pass in one of the old connection's replies after `resume`, since it would answer the wrong
   command.
-- Canceling a carried command keeps it from being sent again, and the rest of its batch goes on. If that
-  makes it `abandoned`, the next suspension cuts what's left of the batch.
+- Canceling a carried command keeps it from being sent again, and the rest of its batch goes on. If `cancel`
+  or `cancel_batch` makes it `abandoned`, the next suspension cuts what's left of the batch.
 - A suspended pipeline has nothing to send and nothing in flight, so a loop like the demo's has to check
   `is_suspended` before it decides that the work is done.
 - `disconnect`, `reconnect` and an unexpected reply end every command, whatever its tries.
@@ -387,7 +438,8 @@ These hold for any calls in any order.
 - **Replies.** One that fits goes to the oldest command in flight, once and unchanged, and never to
   another. If that command was canceled, it's swallowed.
 - **Shapes.** The functions that build them, and each kind of error, do what "Shapes" says. A command
-  is `answered` only if its answer reached its end with no error, and `failed` only if it had one.
+  is `answered` only if its answer reached its end with no error, and `failed` only if it had one. No shape
+  gets past the check in `then` and `or_error` with a rule that another overrides.
 - **Canceling** never shifts a reply onto another command. The outcome is `abandoned` if the command was
   ever sent, and `withdrawn` if it wasn't. A waiting synchronization point can't be canceled if any of
   its batch has been sent on this connection, or would be left to send.
@@ -422,12 +474,13 @@ These hold for any calls in any order.
 - **No stalls.** When it isn't suspended, and there's nothing to send, no event to take and nothing in
   flight, every outcome has been taken. The oldest command in flight is never a silent one.
 - **No panics.** A pipeline's calls all return, and none fails an internal check. This leaves out
-  breaking one of the four limits at the end of this page, such as `tries: 0`. It also leaves out running
+  breaking one of the four limits that "Limits" lists, such as `tries: 0`. It also leaves out running
   out of memory, of tickets (2^56), or of room for commands whose outcomes haven't been taken (2^32 - 1).
 
-Where the proofs stop:
-- The code is generic, and they're checked for sample types and not for yours. The samples are Int, and
-  the types that the demo and the programs in test/ use. "No panics" is checked for Int alone.
+The proofs have limits of their own:
+- The code is generic, and they're checked for sample types and not for yours. The samples have numbers
+  or text as their commands and replies, and numbers or a variant as their kinds. "No panics" is checked for
+  Int alone.
 - They're about the package, and not your server. `skipped` means that a command didn't run only if
   the server really does skip a batch after that error.
 - Nothing can check that your shapes are true to your server: if it leaves out an answer and the next
@@ -456,6 +509,15 @@ simulated server that marks each reply with its cause. Only they show that:
   50 MB
 - a shape of 100,000 pieces with the same error rule is built and answered within a second
 
-Four limits are checked on every call, with a panic: that `or_error`'s shape isn't silent, that `tries`
-and `exactly`'s count are at least 1, and that `then` and `or_error` give no kind two different rules. It's
-proved that no shape gets past that last check with a rule that another overrides.
+## Working on the package
+| Where | What's there |
+|-|-|
+| pipeline.stet | It has the public types, a pipeline's state, and the claims that hold between calls. |
+| calls/ | Sending, receiving, canceling and recovering each have a file, with their helpers. |
+| ledger.stet, batch.stet, shape.stet, events.stet, ticket_set.stet | These are the modules that a pipeline is built from. |
+| terms.stet, calls/receiving_rules.stet, proved.stet | These are only for proofs. They check the code, so don't merge them with it. |
+| tests/ | These are the ordinary tests, with the model and the simulated server. `stet test` runs them in a sandbox, where time is simulated. A private module's tests, and the demo's, are beside it. |
+| test/ | These are whole programs, which measure real time and memory, and a script that runs this page's examples. They only run with `stet test --scripts`. |
+
+A change has to pass `stet prove --thorough`, and then `stet test --thorough --scripts`. NOTES.md lists the rules
+that must always hold.
