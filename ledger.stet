@@ -232,13 +232,14 @@ internal fn Ledger.carry_over(edit self, in_flight: [Ticket]) {
   claim identical(self, Ledger {
     ..old self,
     open: @open,
-    batches: BatchHistory {},
+    batches: @batches,
     sent_here: @sent_here,
     sent_earlier: @sent_earlier,
   })
 
   claim every ticket: Ticket { @open.has(ticket) == old @open.has(ticket) }
-  claim @sent_here.is_empty()
+  claim @batches.last_sent is none and @batches.last_answered is none
+  claim @batches.to_cut.is_empty() and @sent_here.is_empty()
   claim every ticket: Ticket {
     @sent_earlier.has(ticket)
       == (old @sent_earlier.has(ticket) or (@open.has(ticket) and @sent.has(ticket)))

@@ -36,18 +36,27 @@ pub fn Pipeline.receive<Command: Owned, Kind: Owned + Equal, Reply: Owned>(
       @ledger.note_answer(head.batch)
       @ledger.add_part(head.ticket, reply)
     }
-    :completes => @finish_head(:answered(reply))
-    :fails_command => @finish_head(:failed(reply))
-    :fails_batch => {
-      @finish_head(:failed(reply))
-      @skip_batch()
-    }
-    :misfit => return @receive_misfit(kind, reply)
+    :completes => @end_answer(:answered(reply))
+    :fails_command => @end_answer(:failed(reply))
+    :fails_batch => @fail_batch(reply)
+    :misfit => @receive_misfit(kind, reply)
   }
+}
 
-  // Passing silent commands can't start a switch of modes. Without this, the proof's search is
-  // long.
-  prove not (@head() is some(next) and next.travel == :alone and next.shape.is_silent())
+// Ends the first command's answer, and moves on to the next command that expects one.
+fn Pipeline.end_answer(edit self, take outcome: Outcome<Reply>) {
+  proved require outcome is :answered(_) | :failed(_) and not @in_flight.is_empty()
+  claim ends_head(old self, self, old outcome)
+  claim identical(@in_flight.items(), past_silent(old @in_flight.items()[1..]))
+  claim @ledger.only_adds(
+    old @ledger,
+    event => passed_over(event, (old self).sent_earlier()) is none,
+  )
+
+  @finish_head(outcome)
+  prove identical(@in_flight.items(), (old @in_flight).items()[1..])
+  prove identical(@events(), (old self).events() + (old self).ending_of_head(old outcome))
+  prove @ledger.only_adds(old @ledger, event => event.recipient() == (old self).head()?.ticket)
   @pass_silent_commands()
 }
 
@@ -70,6 +79,7 @@ fn Pipeline.finish_head(edit self, take outcome: Outcome<Reply>) {
   proved require outcome.is_true_to(was_sent: true) and not @in_flight.is_empty()
   claim never panics
   claim @spares_line(old self)
+  claim @is_stopped == old @is_stopped and @is_suspended == old @is_suspended
 
   // A command that travels alone is always the only one in flight.
   claim every entry in @in_flight { entry.travel != :alone }
@@ -103,9 +113,9 @@ fn Pipeline.pass_silent_commands(edit self) {
   claim if old @in_flight.items().first() is some(head)
       and head.travel == :alone
       and head.shape.is_silent() {
-    @switching() == head.ticket
+    @state == :switching(head.ticket)
   } else {
-    @switching() == (old self).switching()
+    @state == old @state
   }
 
   claim @ledger.only_adds(old @ledger, event => ends_silent(event, old @in_flight.items()))
@@ -117,6 +127,58 @@ fn Pipeline.pass_silent_commands(edit self) {
 
     @finish_head(:unconfirmed)
   }
+}
+
+// Fails the first command, skips the rest of its batch, and moves on to the next command that
+// expects an answer. Its claims say all that it does, so `receive` needs no proof steps.
+fn Pipeline.fail_batch(edit self, take error: Reply) {
+  proved require not @in_flight.is_empty()
+  claim ends_head(old self, self, :failed(old error))
+
+  // Just the batch is skipped, and none of it is taken for a silent command that ran.
+  spec batch = (old self).rest_of_batch()
+  claim every entry in batch { not @is_open(entry.ticket) }
+  claim @is_skipping() == (batch.size == (old self).behind_head().size and not @is_cutting())
+  claim @ledger.only_adds(
+    old @ledger,
+    event => if passed_over(event, (old self).sent_earlier()) is some(ticket) {
+      has_ticket(batch, ticket)
+    } else {
+      true
+    },
+  )
+
+  claim @ledger.only_adds(
+    old @ledger,
+    event => not batch.any(entry => event.is_unconfirmed() and event.is_outcome_of(entry.ticket)),
+  )
+
+  // The line moves on, and the rest is left alone.
+  claim identical(@in_flight.items(), after_reply(old @in_flight.items(), :fails_batch))
+  claim ends_with(old @waiting.items(), @waiting.items()) and @spares_line(old self)
+  claim @is_settled() and @ledger.has_history_of(old @ledger)
+  claim @is_cutting() == (old self).is_cutting() and @state == old @state
+
+  spec delivered = @ending_of_head(:failed(error))
+  spec first = @head()?.ticket
+  @finish_head(:failed(error))
+  prove @line() == (old self).behind_head()
+  prove identical(@in_flight.items(), (old @in_flight).items()[1..])
+  prove @state == old @state
+  prove identical(@events(), (old self).events() + delivered)
+  prove @ledger.only_adds(old @ledger, event => event.recipient() == first)
+  @skip_batch()
+  prove @state == old @state
+  prove delivers_just(old self, self, delivered)
+  prove @ledger.only_adds(
+    old @ledger,
+    event => event.recipient() is none or event.recipient() == first,
+  )
+  prove every entry in @in_flight { entry.travel != :alone }
+  prove @ledger.only_adds(old @ledger, event => not event.is_unconfirmed())
+  prove every entry in batch { not has_ticket(@in_flight.items(), entry.ticket) }
+  prove @spares_line(old self)
+  @pass_silent_commands()
 }
 
 // The rest of a batch can be in flight, waiting, or not even submitted yet.

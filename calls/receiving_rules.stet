@@ -94,15 +94,7 @@ spec fn delivers_once<Command: Owned, Kind: Owned + Equal, Reply: Owned>(
   kind: Kind,
   reply: Reply,
 ) -> Bool {
-  if not before.expects(kind) { return true }
-  delivered = before.delivery(kind, reply)
-  later = before.events().size + delivered.size
-  later <= after.events().size
-    and identical(after.events()[..later], before.events() + delivered)
-    and every at in later..after.events().size {
-      after.events()[at].is_unconfirmed()
-        or passed_over(after.events()[at], before.sent_earlier()) is not none
-    }
+  not before.expects(kind) or delivers_just(before, after, before.delivery(kind, reply))
 }
 
 // Which command is first after that has nothing to do with which ones were canceled.
@@ -194,6 +186,46 @@ spec fn passes_only_silent<Command: Owned, Kind: Owned, Reply: Owned>(
     before.ledger,
     event => not event.is_unconfirmed() or ends_silent(event, before.in_flight.items()),
   )
+}
+
+// Whether the first command in flight has left the line with this outcome. No other was given a
+// reply, and only silent ones were `unconfirmed`.
+spec fn ends_head<Command: Owned, Kind: Owned, Reply: Owned>(
+  before: Pipeline<Command, Kind, Reply>,
+  after: Pipeline<Command, Kind, Reply>,
+  outcome: Outcome<Reply>,
+) -> Bool {
+  head = before.head() else return false
+  not after.is_open(head.ticket)
+    and ends_with(before.in_flight.items()[1..], after.in_flight.items())
+    and delivers_just(before, after, before.ending_of_head(outcome))
+    and passes_only_silent(before, after)
+    and after.ledger.only_adds(
+      before.ledger,
+      event => event.recipient() is none or event.recipient() == head.ticket,
+    )
+}
+
+// The event that gives the first command in flight this outcome, unless it was abandoned.
+spec fn Pipeline.ending_of_head(self, outcome: Outcome<Reply>) -> [Event<Command, Reply>] {
+  head = @head() else return []
+  open = @ledger.open.get(head.ticket) else return []
+  [ending(head.ticket, open.command, outcome)]
+}
+
+// Whether these events came first, and any others are of commands that were silent or passed over.
+spec fn delivers_just<Command: Owned, Kind: Owned, Reply: Owned>(
+  before: Pipeline<Command, Kind, Reply>,
+  after: Pipeline<Command, Kind, Reply>,
+  delivered: [Event<Command, Reply>],
+) -> Bool {
+  later = before.events().size + delivered.size
+  later <= after.events().size
+    and identical(after.events()[..later], before.events() + delivered)
+    and every at in later..after.events().size {
+      after.events()[at].is_unconfirmed()
+        or passed_over(after.events()[at], before.sent_earlier()) is not none
+    }
 }
 
 // The first command in flight.
