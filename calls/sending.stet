@@ -179,6 +179,15 @@ pub fn Pipeline.next_to_send<Command: Owned + Copy, Kind: Owned, Reply: Owned>(
   entry = try @waiting.pop_front()
   ticket = entry.ticket
   command = @ledger.hand_out(ticket) else panic("finished commands have just been dropped")
+
+  // Those ahead of it still count as sent, and none behind it does. Without these, the proof's
+  // search is long.
+  prove every ahead in @in_flight { @ledger.sent_here.has(ahead.ticket) }
+  prove every behind in @waiting { ticket < behind.ticket }
+  prove every behind in @waiting {
+    every earlier in @ledger.sent_here { earlier < behind.ticket }
+  }
+
   @in_flight.push_back(entry)
   @pass_silent_commands()
   Outgoing { ticket, command }
