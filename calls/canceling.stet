@@ -98,6 +98,8 @@ pub fn Pipeline.cancel_batch(edit self, ticket: Ticket) -> Cancellation {
 
   cancel_entries(@in_flight, batch, first, edit @ledger)
   cancel_entries(@waiting, batch, first, edit @ledger)
+
+  // Each open command was in one of those two, so all of the batch is canceled.
   prove every other: Ticket {
     @is_open(other) == ((old self).is_open(other) and @ledger.batch_of(other) != batch)
   }

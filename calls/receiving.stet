@@ -54,6 +54,8 @@ fn Pipeline.end_answer(edit self, take outcome: Outcome<Reply>) {
   )
 
   @finish_head(outcome)
+
+  // So far, just the first command has left, and its outcome is the only new event.
   prove identical(@in_flight.items(), (old @in_flight).items()[1..])
   prove identical(@events(), (old self).events() + (old self).ending_of_head(old outcome))
   prove @ledger.only_adds(old @ledger, event => event.recipient() == (old self).head()?.ticket)
@@ -162,18 +164,24 @@ fn Pipeline.fail_batch(edit self, take error: Reply) {
   spec delivered = @ending_of_head(:failed(error))
   spec first = @head()?.ticket
   @finish_head(:failed(error))
+
+  // So far, just the first command has left, and its failure is the only new event.
   prove @line() == (old self).behind_head()
   prove identical(@in_flight.items(), (old @in_flight).items()[1..])
   prove @state == old @state
   prove identical(@events(), (old self).events() + delivered)
   prove @ledger.only_adds(old @ledger, event => event.recipient() == first)
   @skip_batch()
+
+  // Skipping gave no command a reply, and left the state alone.
   prove @state == old @state
   prove delivers_just(old self, self, delivered)
   prove @ledger.only_adds(
     old @ledger,
     event => event.recipient() is none or event.recipient() == first,
   )
+
+  // The silent commands that come next don't travel alone, and aren't in the batch that failed.
   prove every entry in @in_flight { entry.travel != :alone }
   prove @ledger.only_adds(old @ledger, event => not event.is_unconfirmed())
   prove every entry in batch { not has_ticket(@in_flight.items(), entry.ticket) }

@@ -86,6 +86,8 @@ pub fn Pipeline.suspend(edit self) {
   @in_flight.retain(entry => @ledger.open.has(entry.ticket))
   @ledger.carry_over(@in_flight.map(entry => entry.ticket))
   move_to_front(edit @in_flight, edit @waiting)
+
+  // Every carried command is waiting again, in its old order.
   prove is_in_order(@waiting.items())
   prove every ticket: Ticket {
     if @ledger.open.has(ticket) { has_ticket(@waiting.items(), ticket) }
@@ -142,6 +144,7 @@ fn cut_batches<Command: Owned, Kind: Owned, Reply: Owned>(
       at = entries.size.partition_point(other => entries[other].batch < batch)
     }
 
+    // The search jumped over nothing that has to be cut.
     prove batches.has(batch) and from <= at
     prove every other in oldest_first[done..] { batch <= other }
     prove every jumped in from..at { not batches.has(entries[jumped].batch) }

@@ -65,6 +65,8 @@ pub fn Pipeline.submit(
   @drop_finished_in_bulk()
   spec swept = self
   ticket = @ledger.add(command, @current.id, is_sync_point, travel != :pipelined, tries)
+
+  // The new ticket is none of those that are waiting.
   prove every entry in @waiting {
     @ledger.open.has(entry.ticket) == swept.is_open(entry.ticket)
   }
@@ -77,6 +79,7 @@ pub fn Pipeline.submit(
     @waiting.push_back(Entry { ticket, batch: @current.id, shape, travel, is_sync_point })
   }
 
+  // Whatever became of it, the others are still to be sent.
   prove identical(
     swept.waiting.items().filter(entry => @ledger.open.has(entry.ticket)),
     swept.to_send(),
