@@ -1,6 +1,6 @@
 // What the programs in this folder share. It has no `main`, so it isn't run as one of them.
 //
-// The package is proved again for each set of types that a program gives it, which takes over a
+// The package is proved again for each set of types that a program gives it, which takes about a
 // minute. So use one of the two lines below, which cover both numbers and text.
 import pipeline { Outcome, Pipeline, Shape, Ticket }
 
